@@ -1,0 +1,3 @@
+# weave
+
+A weaving language for strip cloth, written in Stet. SPEC.md says what it's for.
