@@ -1,0 +1,100 @@
+// What a cloth is made of, and the loom that works out its crossings. Threads and passes are
+// counted from 0 here, and from 1 in everything that people read.
+
+// The most pixels that a side of a PNG can have, so no picture could show more threads or passes.
+pub const max_count = 0x7fff_ffff
+
+pub type Count = Int where 1 <= it <= max_count
+pub type Offset = Int where -max_count <= it <= max_count
+pub type Frame = Count
+
+// The frames that rise on one pass.
+pub type Lift = List<Frame>
+
+// A position in the cloth's list of yarns.
+pub type YarnId = Size
+
+pub data Color { red: u8, green: u8, blue: u8 }
+pub data Yarn { name: Text, color: Color }
+
+// One warp thread, and the frame that lifts it.
+pub data Thread { yarn: YarnId, frame: Frame }
+
+// One trip of the weft across a strip.
+pub data Pass { yarn: YarnId, lift: Lift }
+
+// The design of a strip. `threads` lists its whole width, from the left. `weft` and `lifts` each
+// repeat along it for as long as it's woven.
+pub data Strip {
+  name: Text,
+  threads: List<Thread>,
+  weft: List<YarnId>,
+  lifts: List<Lift>,
+  longest_span: Count,
+} where 1 <= threads.size <= max_count, 1 <= weft.size <= max_count, 1 <= lifts.size <= max_count
+
+// One length of a strip, which begins `offset` passes into the strip's pattern.
+pub data Piece { strip: Frozen<Strip>, offset: Offset }
+
+// `pieces` are sewn side by side, from the left, and each is `length` passes long.
+pub data Cloth {
+  yarns: List<Yarn>,
+  pieces: List<Piece>,
+  length: Count,
+  threads_per_cm: Count,
+  passes_per_cm: Count,
+} where pieces.size > 0
+
+// What the weaver does for one row of a piece.
+pub fn Piece.pass(self, row: Size) -> Pass {
+  claim result.yarn == @strip.weft[(row + @offset).floor_mod(@strip.weft.size)]
+  claim result.lift == @strip.lifts[(row + @offset).floor_mod(@strip.lifts.size)]
+
+  step = row + @offset
+  Pass {
+    yarn: @strip.weft[step.floor_mod(@strip.weft.size)],
+    lift: @strip.lifts[step.floor_mod(@strip.lifts.size)],
+  }
+}
+
+// The yarn that shows on the face where this pass crosses a thread.
+pub fn Pass.top_yarn(self, thread: Thread) -> YarnId {
+  claim if any frame in @lift { frame == thread.frame } { result == thread.yarn }
+  claim if every frame in @lift { frame != thread.frame } { result == @yarn }
+
+  if @lift.has(thread.frame) { thread.yarn } else { @yarn }
+}
+
+// How many threads wide these pieces are together.
+pub spec fn width_of(pieces: [Piece]) -> Int { pieces.sum(piece => piece.strip.threads.size) }
+
+pub fn Cloth.width(self) -> Size {
+  claim result == width_of(@pieces) and result > 0
+
+  @pieces.sum(piece => piece.strip.threads.size)
+}
+
+// The yarn that shows at each crossing of one row of the cloth, from the left.
+pub fn Cloth.row(self, row: Size) -> List<YarnId> {
+  claim result.size == width_of(@pieces)
+  claim every at, piece in @pieces {
+    every column, thread in piece.strip.threads {
+      result[width_of(@pieces[..at]) + column] == piece.pass(row).top_yarn(thread)
+    }
+  }
+
+  var yarns = List<YarnId>()
+  for done, piece in @pieces {
+    invariant yarns.size == width_of(@pieces[..done])
+    invariant every at in 0..done {
+      every column, thread in @pieces[at].strip.threads {
+        yarns[width_of(@pieces[..at]) + column] == @pieces[at].pass(row).top_yarn(thread)
+      }
+    }
+
+    pass = piece.pass(row)
+    yarns.append(piece.strip.threads.map(thread => pass.top_yarn(thread)))
+  }
+
+  yarns
+}
