@@ -121,3 +121,52 @@ fn looped_length(line: [Bool], start: Size) -> Size {
 
   end - start
 }
+
+// If nothing is found, then no stretch that's longer than the limit goes unbound.
+pub proof fn is_bound_between_edges(line: [Bool], limit: Count, from: Int) {
+  require between_edges(line, limit) returns _, between_edges(line, limit).is_empty()
+  require 0 <= from, from + limit < line.size
+  claim any i in from..from + limit { line[i] != line[i + 1] }
+
+  if from > 0 and line[from - 1] == line[from] {
+    is_bound_between_edges(line, limit, from - 1)
+  } else {
+    prove is_span(line, from, length_to_edge(line, from))
+  }
+}
+
+// The same for a line that repeats, wherever the stretch begins.
+pub proof fn is_bound_around_repeat(line: [Bool], limit: Count, from: Int) {
+  require line.size > 0
+  require around_repeat(line, limit) returns _, around_repeat(line, limit).is_empty()
+  claim any i in from..from + limit { looped(line, i) != looped(line, i + 1) }
+
+  if line.find_where(is_lifted => is_lifted != looped(line, from)) is some(other) {
+    is_bound_after(line, limit, from, 1 + (from - 1 - other).floor_mod(line.size))
+  }
+}
+
+// Walks back from `from` to where its span starts, which is at most `back` crossings away.
+proof fn is_bound_after(line: [Bool], limit: Count, from: Int, back: Int) {
+  require line.size > 0, back > 0, looped(line, from - back) != looped(line, from)
+  require around_repeat(line, limit) returns _, around_repeat(line, limit).is_empty()
+  claim any i in from..from + limit { looped(line, i) != looped(line, i + 1) }
+  decreases back
+
+  if looped(line, from - 1) == looped(line, from) {
+    is_bound_after(line, limit, from - 1, back - 1)
+  } else {
+    start = from.floor_mod(line.size)
+    repeats_alike(line, from, -1)
+    length = looped_length(line, start)
+    prove length <= limit
+    repeats_alike(line, from, length - 1)
+    repeats_alike(line, from, length)
+    prove looped(line, from + length - 1) != looped(line, from + length)
+  }
+}
+
+proof fn repeats_alike(line: [Bool], from: Int, ahead: Int) {
+  require line.size > 0
+  claim looped(line, from + ahead) == looped(line, from.floor_mod(line.size) + ahead)
+}
