@@ -12,7 +12,7 @@ pub type Names = Map<Text, Sequence>
 
 pub type Function = mirror | pivot | point | reverse | interleave | fill
 
-pub fn Item.kind(self) -> Str {
+fn Item.kind(self) -> Str {
   match self {
     :yarn(_) => "a yarn"
     :frame(_) => "a frame"
@@ -156,6 +156,7 @@ fn interleaved(input: Reader, start: Size, parts: [List<Item>]) -> Sequence {
   sequences.interleave(parts, rounds)
 }
 
+// Fails unless that many threads, passes or strips could be drawn.
 pub fn checked_size(input: Reader, start: Size, size: i128) -> Count {
   require size > 0
 

@@ -1,5 +1,6 @@
 // What a cloth is made of, and the loom that works out its crossings. Threads and passes are
 // counted from 0 here, and from 1 in everything that people read.
+import ./sequences
 
 // The most pixels that a side of a PNG can have, so no picture could show more threads or passes.
 pub const max_count = 0x7fff_ffff
@@ -44,6 +45,24 @@ pub data Cloth {
   threads_per_cm: Count,
   passes_per_cm: Count,
 } where pieces.size > 0
+
+// Pairs each warp yarn with its frame. The longer list sets the width, and the shorter repeats
+// across it. Returns none if its last repeat would be cut short, which is usually a miscount.
+pub fn thread_warp(yarns: [YarnId], frames: [Frame]) -> List<Thread>? {
+  require yarns.size > 0, frames.size > 0
+  claim (result is not none) == (yarns.size % frames.size == 0 or frames.size % yarns.size == 0)
+  claim if result is some(threads) {
+    threads.size == max(yarns.size, frames.size) and every at, thread in threads {
+      thread.yarn == yarns[at % yarns.size] and thread.frame == frames[at % frames.size]
+    }
+  }
+
+  width = try sequences.common_size([yarns.size, frames.size])
+  List.filled_by(width, at => Thread {
+    yarn: yarns[at % yarns.size],
+    frame: frames[at % frames.size],
+  })
+}
 
 // What the weaver does for one row of a piece.
 pub fn Piece.pass(self, row: Size) -> Pass {

@@ -1,0 +1,188 @@
+// Reads a design: its yarns, sequences and strips, and last the cloth that they make.
+import ./expressions { Function, Names, Sequence }
+import ./loom { Cloth, Color, Count, Frame, Lift, Piece, Strip, Yarn, YarnId, max_count }
+import ./reader { Reader }
+
+const default_longest_span = 5
+
+type StripKey = warp | threading | weft | lifts | longest_span
+type ClothKey = strips | length | threads_per_cm | passes_per_cm
+type Length = cm(Count) | passes(Count)
+
+pub fn parse(source: Str) -> Cloth {
+  var input = Reader(source.trim_prefix("\u{feff}"))
+  read_design(edit input) catch TooDeep(_) {
+    position = input.position()
+    fail input.error_at(position, "these brackets are nested too deeply")
+  }
+}
+
+fn read_design(edit input: Reader) -> Cloth {
+  var names = Map<Text, Sequence>(), yarns = List<Yarn>()
+  loop {
+    input.skip_blank_lines()
+    start = input.position()
+    if input.peek() is none {
+      fail input.error_at(start, "the design has to end with a cloth")
+    }
+
+    match input.name() else "" {
+      "yarn" => {
+        name = read_new_name(edit input, names)
+        names[name] = [:yarn(yarns.size)]
+        yarns.push(Yarn { name, color: read_color(edit input) })
+      }
+      "let" => {
+        name = read_new_name(edit input, names)
+        input.need("=")
+        items = expressions.read(edit input, names)
+        names[name] = items
+      }
+      "strip" => {
+        name = read_new_name(edit input, names)
+        strip = read_strip(edit input, names, name, start)
+        names[name] = [:piece(Piece { strip: Frozen.of(strip), offset: 0 })]
+      }
+      "cloth" => {
+        cloth = read_cloth(edit input, names, yarns, start)
+        input.skip_blank_lines()
+        if input.peek() is not none { fail input.expected("nothing after the cloth") }
+        return cloth
+      }
+      else => fail input.error_at(start, "expected yarn, let, strip or cloth")
+    }
+
+    input.end_line()
+  }
+}
+
+fn read_new_name(edit input: Reader, names: Names) -> Text {
+  start = input.position()
+  name = input.name() else fail input.expected("a name")
+  if names.has(name) or Function.from_name(name) is not none {
+    fail input.error_at(start, "the name {name} is taken")
+  }
+
+  name
+}
+
+fn read_color(edit input: Reader) -> Color {
+  input.need("=")
+  rgb = input.hex_color()
+  Color { red: u8.wrap(rgb >> 16), green: u8.wrap(rgb >> 8), blue: u8.wrap(rgb) }
+}
+
+// Reads the `key =` that begins the next line of a block, or returns none at its closing brace.
+fn read_key<K: Copy>(
+  edit input: Reader,
+  edit seen: Set<Text>,
+  keys: [K],
+  name_of: fn(K) -> Text,
+) -> K? {
+  input.skip_blank_lines()
+  if input.eat("}") { return none }
+  start = input.position()
+  name = input.name() else ""
+  key = keys.first_where(each => name_of(each) == name)
+    else fail input.error_at(start, "expected {keys.map(name_of).join(", ")} or '}'")
+  if not seen.add(name) { fail input.error_at(start, "{name} is set twice") }
+  input.need("=")
+  key
+}
+
+fn read_strip(edit input: Reader, names: Names, name: Str, start: Size) -> Strip {
+  var warp = List<YarnId>(), threading = List<Frame>(), weft = List<YarnId>(), lifts = List<Lift>()
+  var longest_span = default_longest_span, seen = Set<Text>()
+  input.need("\{")
+  while read_key(edit input, edit seen, StripKey.all, key => key.name) is some(key) {
+    match key {
+      :warp => warp = read_yarns(edit input, names)
+      :threading => threading = expressions.read_frames(edit input, names)
+      :weft => weft = read_yarns(edit input, names)
+      :lifts => lifts = read_lifts(edit input, names)
+      :longest_span => longest_span = input.number("a span", 1, max_count)
+    }
+
+    input.end_line()
+  }
+
+  for key in ["warp", "threading", "weft", "lifts"] {
+    if not seen.has(key) { fail input.error_at(start, "{name} has no {key}") }
+  }
+
+  threads = loom.thread_warp(warp, threading) else {
+    sizes = "a warp of {warp.size} and a threading of {threading.size}"
+    advice = "one has to go into the other exactly, so recount them or use fill"
+    fail input.error_at(start, "{name} has {sizes}: {advice}")
+  }
+
+  threaded = Set.of(threading)
+  for lift in lifts {
+    if lift.first_where(frame => not threaded.has(frame)) is some(frame) {
+      fail input.error_at(start, "{name} lifts frame {frame}, but has no thread on it")
+    }
+  }
+
+  Strip { name, threads, weft, lifts, longest_span }
+}
+
+fn read_yarns(edit input: Reader, names: Names) -> List<YarnId> {
+  expressions.read_as(edit input, names, "yarns", item => if item is :yarn(yarn) {
+    yarn
+  } else {
+    none
+  })
+}
+
+// A frame by itself is short for a lift of just that frame.
+fn read_lifts(edit input: Reader, names: Names) -> List<Lift> {
+  expressions.read_as<Lift>(edit input, names, "lifts", item => match item {
+    :lift(lift) => lift
+    :frame(frame) => some([frame])
+    :yarn(_) | :piece(_) => none
+  })
+}
+
+fn read_cloth(edit input: Reader, names: Names, yarns: [Yarn], start: Size) -> Cloth {
+  var pieces = List<Piece>(), length = Length.passes(1), threads_per_cm = 1, passes_per_cm = 1
+  var seen = Set<Text>()
+  input.need("\{")
+  while read_key(edit input, edit seen, ClothKey.all, key => key.name) is some(key) {
+    match key {
+      :strips => pieces = read_pieces(edit input, names)
+      :length => length = read_length(edit input)
+      :threads_per_cm => threads_per_cm = input.number("a number of threads", 1, max_count)
+      :passes_per_cm => passes_per_cm = input.number("a number of passes", 1, max_count)
+    }
+
+    input.end_line()
+  }
+
+  for key in ["strips", "length", "threads_per_cm", "passes_per_cm"] {
+    if not seen.has(key) { fail input.error_at(start, "the cloth has no {key}") }
+  }
+
+  passes = match length {
+    :cm(cm) => expressions.checked_size(input, start, cm * passes_per_cm)
+    :passes(count) => count
+  }
+
+  cloth = Cloth { yarns, pieces, length: passes, threads_per_cm, passes_per_cm }
+  _ = expressions.checked_size(input, start, cloth.width())
+  cloth
+}
+
+fn read_pieces(edit input: Reader, names: Names) -> List<Piece> {
+  expressions.read_as(edit input, names, "strips", item => if item is :piece(piece) {
+    piece
+  } else {
+    none
+  })
+}
+
+fn read_length(edit input: Reader) -> Length {
+  count = input.number("a length", 1, max_count)
+  if input.eat("cm") { return :cm(count) }
+  if input.eat("passes") { return :passes(count) }
+  fail input.expected("cm or passes")
+}

@@ -1,0 +1,94 @@
+import scan { ParseError }
+
+const sample = """
+  yarn indigo = #1d2b5c
+  yarn cream = #efe6cf  // undyed
+  let plain = 1 2
+
+  strip band \{
+    warp = indigo*3 cream
+    threading = plain
+    weft = cream
+    lifts = plain [1 2]
+  }
+
+  cloth \{
+    strips = band band@-3
+    length = 2 cm
+    threads_per_cm = 4
+    passes_per_cm = 5
+  }
+  """
+
+test "a design becomes a cloth" {
+  cloth = parse(sample)
+  strip = Frozen.of(Strip {
+    name: "band",
+    threads: [(0, 1), (0, 2), (0, 1), (1, 2)].map(((yarn, frame)) => loom.Thread { yarn, frame }),
+    weft: [1],
+    lifts: [[1], [2], [1, 2]],
+    longest_span: 5,
+  })
+
+  expect cloth.yarns[0]
+    == Yarn { name: "indigo", color: Color { red: 0x1d, green: 0x2b, blue: 0x5c } }
+  expect cloth.pieces == [Piece { strip, offset: 0 }, Piece { strip, offset: -3 }]
+  expect cloth.length == 10 and cloth.threads_per_cm == 4 and cloth.passes_per_cm == 5
+}
+
+test "the other ways to write a design" {
+  expect parse(sample.replace("2 cm", "7 passes")).length == 7
+  expect parse(sample.replace("= plain\n", "= plain*6\n")).width() == 24
+  expect parse(sample.replace("  weft", "longest_span = 9\nweft")).pieces[0].strip.longest_span == 9
+  expect parse("\u{feff}" + sample.replace("\n", "\r\n")) == parse(sample)
+}
+
+// The mistake that's reported once `before` is replaced by `after` in the sample.
+fn problem(before: Str, after: Str) -> Text {
+  _ = parse(sample.replace(before, after)) catch e { return "{e.line}: {e.message}" }
+  "none"
+}
+
+test "mistakes in names and statements" {
+  expect problem("yarn cream", "yarn indigo") == "2: the name indigo is taken"
+  expect problem("let plain", "let mirror") == "3: the name mirror is taken"
+  expect problem("= 1 2", "= 1 plain") == "3: plain isn't defined above this line"
+  expect problem("= 1 2", "= 1, 2") == "3: expected the end of the line, but found ','"
+  expect problem("let plain", "plain") == "3: expected yarn, let, strip or cloth"
+  expect problem("= 1 2", "= " + "[".repeat(999)) == "3: these brackets are nested too deeply"
+  expect problem(sample, "") == "1: the design has to end with a cloth"
+  expect problem("= 5\n}", "= 5\n}\nlet") == "18: expected nothing after the cloth, but found 'l'"
+}
+
+test "mistakes in a strip" {
+  expect problem("weft = cream", "") == "5: band has no weft"
+  expect problem("weft =", "warp =") == "8: warp is set twice"
+  expect problem("weft =", "woof =")
+    == "8: expected warp, threading, weft, lifts, longest_span or '}'"
+  expect problem("weft = cream", "weft = cream 2") == "8: expected yarns, but item 2 is a frame"
+  expect problem("[1 2]", "[1 3]") == "5: band lifts frame 3, but has no thread on it"
+  expect problem("indigo*3", "indigo*4")
+    .starts_with("5: band has a warp of 5 and a threading of 2: one has to go into the other")
+}
+
+test "mistakes in the cloth" {
+  expect problem("length = 2 cm", "") == "12: the cloth has no length"
+  expect problem("2 cm", "2.5 cm") == "14: expected cm or passes, but found '.'"
+  expect problem("2 cm", "2000000000 cm")
+    == "12: this comes to 10000000000, and a picture can only show 2147483647"
+  expect problem("band@-3", "cream") == "13: expected strips, but item 2 is a yarn"
+}
+
+test "a damaged design is read or refused, and never crashes" (position: u16, new_char: Char?) {
+  at = Int(position) % sample.size
+  damaged = if new_char is some(char) {
+    "{sample[..at]}{char}{sample[at + 1..]}"
+  } else {
+    copy sample[..at]
+  }
+
+  _ = parse(damaged) catch ParseError(e) {
+    expect e.offset <= damaged.size
+    return
+  }
+}
