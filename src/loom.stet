@@ -93,6 +93,18 @@ pub fn Cloth.width(self) -> Size {
   @pieces.sum(piece => piece.strip.threads.size)
 }
 
+// The strips that the pieces are cut from, once each. No two strips of a design share a name.
+pub fn Cloth.strips(self) -> List<Frozen<Strip>> {
+  claim every piece in @pieces { result.any(strip => strip.name == piece.strip.name) }
+
+  var strips = List<Frozen<Strip>>()
+  for piece in @pieces {
+    if not strips.any(strip => strip.name == piece.strip.name) { strips.push(piece.strip) }
+  }
+
+  strips
+}
+
 // The yarn that shows at each crossing of one row of the cloth, from the left.
 pub fn Cloth.row(self, row: Size) -> List<YarnId> {
   claim result.size == width_of(@pieces)

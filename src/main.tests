@@ -1,0 +1,59 @@
+// These tests run the real main on a simulated machine.
+import server/scenarios { CommandResult, run_command }
+
+const check = """
+  yarn indigo = #1d2b5c
+  yarn cream = #efe6cf
+  strip check \{
+    warp = mirror(indigo*4 cream*2)
+    threading = 1 2
+    weft = indigo*4 cream*4
+    lifts = 1 2
+  }
+  cloth \{
+    strips = check check@4 check
+    length = 10 cm
+    threads_per_cm = 4
+    passes_per_cm = 2
+  }
+  """
+
+fn with_designs(scene: fn()) {
+  typo = check.replace("cream*2", "crem*2")
+  scenarios.run(
+    main,
+    autostart: false,
+    files: [("check.weave", check), ("typo.weave", typo)],
+    scene,
+  )
+}
+
+const check_summary = """
+  CLOTH
+    3 pieces, sewn side by side
+    9.0 cm wide, 36 threads
+    10.0 cm long, 20 passes
+
+  LOOSE SPANS
+    check: none longer than 5
+
+  """
+
+test "a design is woven" with scenarios {
+  with_designs(() => {
+    expect run_command("check.weave") == CommandResult { stdout: check_summary }
+  })
+}
+
+test "a mistake in the design exits with 1, and other trouble with 2" with scenarios {
+  with_designs(() => {
+    expect run_command("typo.weave") == CommandResult {
+      exit_code: 1,
+      stderr: "weave: typo.weave:4:26: crem isn't defined above this line\n",
+    }
+
+    expect run_command("lost.weave")
+      == CommandResult { exit_code: 2, stderr: "weave: lost.weave: no such file or folder\n" }
+    expect run_command("").exit_code == 2
+  })
+}

@@ -1,0 +1,22 @@
+// How sizes, positions and lifts are written for people.
+import ./loom { Count, Lift }
+
+// A position or a range of them, counted from 1, such as 7 or 7-12.
+pub fn range(start: Size, length: Size) -> Text {
+  if length == 1 { "{start + 1}" } else { "{start + 1}-{start + length}" }
+}
+
+pub fn lift(frames: Lift) -> Text { "[{frames.map(frame => "{frame}").join(" ")}]" }
+
+pub fn threads(count: Int) -> Text { count.with_noun("thread", "threads") }
+
+pub fn passes(count: Int) -> Text { count.with_noun("pass", "passes") }
+
+// The size of `count` threads or passes, to the nearest millimeter.
+pub fn centimeters(count: Count, per_cm: Count) -> Text {
+  millimeters = (count * 10 + per_cm / 2) / per_cm
+  "{(millimeters / 10).with_commas()}.{millimeters % 10} cm"
+}
+
+expect range(6, 1) == "7" and range(6, 6) == "7-12"
+expect centimeters(100, 24) == "4.2 cm" and centimeters(1, 3) == "0.3 cm"
