@@ -4,9 +4,11 @@ import ./loom { Cloth, Color, Count, Frame, Lift, Piece, Strip, Yarn, YarnId, ma
 import ./reader { Reader }
 
 const default_longest_span = 5
+const default_take_up = 10
+const default_loom_waste = 50
 
 type StripKey = warp | threading | weft | lifts | longest_span
-type ClothKey = strips | length | threads_per_cm | passes_per_cm
+type ClothKey = strips | length | threads_per_cm | passes_per_cm | take_up | loom_waste
 type Length = cm(Count) | passes(Count)
 
 pub fn parse(source: Str) -> Cloth {
@@ -145,7 +147,7 @@ fn read_lifts(edit input: Reader, names: Names) -> List<Lift> {
 
 fn read_cloth(edit input: Reader, names: Names, yarns: [Yarn], start: Size) -> Cloth {
   var pieces = List<Piece>(), length = Length.passes(1), threads_per_cm = 1, passes_per_cm = 1
-  var seen = Set<Text>()
+  var take_up = default_take_up, loom_waste = default_loom_waste, seen = Set<Text>()
   input.need("\{")
   while read_key(edit input, edit seen, ClothKey.all, key => key.name) is some(key) {
     match key {
@@ -153,6 +155,14 @@ fn read_cloth(edit input: Reader, names: Names, yarns: [Yarn], start: Size) -> C
       :length => length = read_length(edit input)
       :threads_per_cm => threads_per_cm = input.number("a number of threads", 1, max_count)
       :passes_per_cm => passes_per_cm = input.number("a number of passes", 1, max_count)
+      :take_up => {
+        take_up = input.number("a percentage", 0, 100)
+        input.need("%")
+      }
+      :loom_waste => {
+        loom_waste = input.number("a length", 0, max_count)
+        input.need("cm")
+      }
     }
 
     input.end_line()
@@ -167,7 +177,16 @@ fn read_cloth(edit input: Reader, names: Names, yarns: [Yarn], start: Size) -> C
     :passes(count) => count
   }
 
-  cloth = Cloth { yarns, pieces, length: passes, threads_per_cm, passes_per_cm }
+  cloth = Cloth {
+    yarns,
+    pieces,
+    length: passes,
+    threads_per_cm,
+    passes_per_cm,
+    take_up,
+    loom_waste,
+  }
+
   _ = expressions.checked_size(input, start, cloth.width())
   cloth
 }

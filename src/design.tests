@@ -36,6 +36,12 @@ test "a design becomes a cloth" {
   expect cloth.length == 10 and cloth.threads_per_cm == 4 and cloth.passes_per_cm == 5
 }
 
+test "the allowances have defaults" {
+  expect parse(sample) is Cloth { take_up: 10, loom_waste: 50, .. }
+  expect parse(sample.replace("  length", "take_up = 7%\nloom_waste = 0 cm\nlength"))
+    is Cloth { take_up: 7, loom_waste: 0, .. }
+}
+
 test "the other ways to write a design" {
   expect parse(sample.replace("2 cm", "7 passes")).length == 7
   expect parse(sample.replace("= plain\n", "= plain*6\n")).width() == 24

@@ -8,6 +8,8 @@ pub const max_count = 0x7fff_ffff
 pub type Count = Int where 1 <= it <= max_count
 pub type Offset = Int where -max_count <= it <= max_count
 pub type Frame = Count
+pub type Percent = Int where 0 <= it <= 100
+pub type Centimeters = Int where 0 <= it <= max_count
 
 // The frames that rise on one pass.
 pub type Lift = List<Frame>
@@ -44,6 +46,8 @@ pub data Cloth {
   length: Count,
   threads_per_cm: Count,
   passes_per_cm: Count,
+  take_up: Percent,         // the extra yarn that's used in bending over and under
+  loom_waste: Centimeters,  // the part of each warp thread that can't be woven
 } where pieces.size > 0
 
 // Pairs each warp yarn with its frame. The longer list sets the width, and the shorter repeats
@@ -69,11 +73,11 @@ pub fn Piece.pass(self, row: Size) -> Pass {
   claim result.yarn == @strip.weft[(row + @offset).floor_mod(@strip.weft.size)]
   claim result.lift == @strip.lifts[(row + @offset).floor_mod(@strip.lifts.size)]
 
-  step = row + @offset
-  Pass {
-    yarn: @strip.weft[step.floor_mod(@strip.weft.size)],
-    lift: @strip.lifts[step.floor_mod(@strip.lifts.size)],
-  }
+  Pass { yarn: @weft_yarn(row), lift: @strip.lifts[(row + @offset).floor_mod(@strip.lifts.size)] }
+}
+
+pub fn Piece.weft_yarn(self, row: Size) -> YarnId {
+  @strip.weft[(row + @offset).floor_mod(@strip.weft.size)]
 }
 
 // The yarn that shows on the face where this pass crosses a thread.
@@ -96,6 +100,10 @@ pub fn Cloth.width(self) -> Size {
 // The strips that the pieces are cut from, once each. No two strips of a design share a name.
 pub fn Cloth.strips(self) -> List<Frozen<Strip>> {
   claim every piece in @pieces { result.any(strip => strip.name == piece.strip.name) }
+  claim every strip in result { @pieces.any(piece => piece.strip == strip) }
+  claim every i in 0..result.size {
+    every j in 0..i { result[i].name != result[j].name }
+  }
 
   var strips = List<Frozen<Strip>>()
   for piece in @pieces {

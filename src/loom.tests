@@ -11,7 +11,15 @@ fn twill() -> Frozen<Strip> {
 
 fn cloth_with(offsets: [Offset]) -> Cloth {
   pieces = offsets.map(offset => Piece { strip: twill(), offset })
-  Cloth { yarns: [], pieces, length: 12, threads_per_cm: 1, passes_per_cm: 1 }
+  Cloth {
+    yarns: [],
+    pieces,
+    length: 12,
+    threads_per_cm: 1,
+    passes_per_cm: 1,
+    take_up: 0,
+    loom_waste: 0,
+  }
 }
 
 test "lifted threads show, and the weft shows over the rest" {

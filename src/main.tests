@@ -34,6 +34,12 @@ const check_summary = """
     9.0 cm wide, 36 threads
     10.0 cm long, 20 passes
 
+  YARN, with 10% take-up, and 50 cm of loom waste on each warp
+    yarn       threads  passes    warp    weft   in all
+    indigo          24      32  6.64 m  1.06 m   7.70 m
+    cream           12      28  3.32 m  0.93 m   4.25 m
+    all yarns       36      60  9.96 m  1.99 m  11.95 m
+
   LOOSE SPANS
     check: none longer than 5
 

@@ -1,10 +1,14 @@
 // The summary for whoever commissions the cloth.
+import unicode
 import ./loom { Cloth, Strip }
 import ./spans { Span }
 import ./warnings { Warning }
 import ./wording
+import ./yarn
 
-pub fn summary(cloth: Cloth) -> Text { [size_section(cloth), span_section(cloth)].join("\n") }
+pub fn summary(cloth: Cloth) -> Text {
+  [size_section(cloth), yarn_section(cloth), span_section(cloth)].join("\n")
+}
 
 fn size_section(cloth: Cloth) -> Text {
   width = cloth.width()
@@ -15,6 +19,36 @@ fn size_section(cloth: Cloth) -> Text {
       {wording.centimeters(cloth.length, cloth.passes_per_cm)} long, {wording.passes(cloth.length)}
 
     """
+}
+
+fn yarn_section(cloth: Cloth) -> Text {
+  var rows: List<List<Text>> = [["  yarn", "threads", "passes", "warp", "weft", "in all"]]
+  var total = yarn.Need { threads: 0, passes: 0, warp_cm: 0, weft_cm: 0 }
+  for id, defined in cloth.yarns {
+    need = yarn.need(cloth, id)
+    if need.threads == 0 and need.passes == 0 { continue }
+    rows.push(yarn_row(defined.name, need))
+    total.threads += need.threads
+    total.passes += need.passes
+    total.warp_cm += need.warp_cm
+    total.weft_cm += need.weft_cm
+  }
+
+  rows.push(yarn_row("all yarns", total))
+  allowances = "{cloth.take_up}% take-up, and {cloth.loom_waste} cm of loom waste on each warp"
+  "YARN, with {allowances}\n"
+    + unicode.format_table(rows, [:left, :right, :right, :right, :right, :right])
+}
+
+fn yarn_row(name: Str, need: yarn.Need) -> List<Text> {
+  [
+    "  {name}",
+    need.threads.with_commas(),
+    need.passes.with_commas(),
+    wording.meters(need.warp_cm),
+    wording.meters(need.weft_cm),
+    wording.meters(need.warp_cm + need.weft_cm),
+  ]
 }
 
 fn span_section(cloth: Cloth) -> Text {

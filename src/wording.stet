@@ -1,6 +1,8 @@
 // How sizes, positions and lifts are written for people.
 import ./loom { Count, Lift }
 
+type Meters = Decimal(2)
+
 // A position or a range of them, counted from 1, such as 7 or 7-12.
 pub fn range(start: Size, length: Size) -> Text {
   if length == 1 { "{start + 1}" } else { "{start + 1}-{start + length}" }
@@ -18,5 +20,8 @@ pub fn centimeters(count: Count, per_cm: Count) -> Text {
   "{(millimeters / 10).with_commas()}.{millimeters % 10} cm"
 }
 
+pub fn meters(cm: Int) -> Text { "{Meters.units(cm).text().with_commas()} m" }
+
+expect meters(123_405) == "1,234.05 m"
 expect range(6, 1) == "7" and range(6, 6) == "7-12"
 expect centimeters(100, 24) == "4.2 cm" and centimeters(1, 3) == "0.3 cm"
