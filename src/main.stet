@@ -3,15 +3,29 @@ import cli
 import io
 import system
 import ./design
+import ./instructions
 import ./report
 
-// Weaves the cloth that DESIGN describes, and prints its size and its loose spans.
-data Options { design: cli.File }
+// Weaves the cloth that DESIGN describes, saves its instructions in FOLDER, and prints its size,
+// its yarn and its loose spans.
+data Options { design: cli.File, folder: cli.File }
 
-Options is cli.Cli { design as "DESIGN" }
+Options is cli.Cli { design as "DESIGN", folder as "FOLDER" }
+
+type WouldReplaceDesign {}
 
 fn complain(exit_code: u8, message: Str) -> u8 {
   io.report(exit_code, "weave: {system.unquoted_line(message)}")
+}
+
+// Saves each file in the folder, unless one of them would replace the design.
+fn save_all(files: [(Str, [u8])], folder: Path, design_file: Path) {
+  io.make_folders(folder)
+  for (name, _) in files {
+    if io.is_same_file("{folder}/{name}", design_file) { fail WouldReplaceDesign {} }
+  }
+
+  for (name, contents) in files { io.save("{folder}/{name}", contents) }
 }
 
 fn main() -> u8 {
@@ -21,6 +35,16 @@ fn main() -> u8 {
     return complain(1, "{options.design}:{e.line}:{e.column}: {e.message}")
   }
 
-  Console.print(report.summary(cloth).trim_end())
+  summary = report.summary(cloth)
+  sheet = summary + "\n" + instructions.write(cloth)
+  save_all([("instructions.txt", sheet)], options.folder.path(), options.design.path()) catch e {
+    return match e {
+      WouldReplaceDesign(_) =>
+        complain(2, "the design would be overwritten, so choose another folder")
+      io.Error(problem) => complain(2, "can't save {problem.unquoted()}")
+    }
+  }
+
+  Console.print(summary.trim_end())
   0
 }

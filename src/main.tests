@@ -1,5 +1,5 @@
 // These tests run the real main on a simulated machine.
-import server/scenarios { CommandResult, run_command }
+import server/scenarios { CommandResult, read_file, run_command, write_file }
 
 const check = """
   yarn indigo = #1d2b5c
@@ -47,19 +47,35 @@ const check_summary = """
 
 test "a design is woven" with scenarios {
   with_designs(() => {
-    expect run_command("check.weave") == CommandResult { stdout: check_summary }
+    expect run_command("check.weave out") == CommandResult { stdout: check_summary }
+    expect read_file("out/instructions.txt") is some(sheet)
+      and sheet.starts_with(check_summary + "\nWEAVING\n")
   })
 }
 
 test "a mistake in the design exits with 1, and other trouble with 2" with scenarios {
   with_designs(() => {
-    expect run_command("typo.weave") == CommandResult {
+    expect run_command("typo.weave out") == CommandResult {
       exit_code: 1,
       stderr: "weave: typo.weave:4:26: crem isn't defined above this line\n",
     }
 
-    expect run_command("lost.weave")
+    expect run_command("lost.weave out")
       == CommandResult { exit_code: 2, stderr: "weave: lost.weave: no such file or folder\n" }
-    expect run_command("").exit_code == 2
+    expect run_command("check.weave").exit_code == 2
+    expect run_command("check.weave typo.weave").exit_code == 2
+    expect read_file("out/instructions.txt") is none
+  })
+}
+
+test "the design is never overwritten" with scenarios {
+  with_designs(() => {
+    write_file("instructions.txt", check)
+    expect run_command("instructions.txt .") == CommandResult {
+      exit_code: 2,
+      stderr: "weave: the design would be overwritten, so choose another folder\n",
+    }
+
+    expect read_file("instructions.txt") == check
   })
 }

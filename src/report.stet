@@ -14,7 +14,7 @@ fn size_section(cloth: Cloth) -> Text {
   width = cloth.width()
   """
     CLOTH
-      {cloth.pieces.size.with_noun("piece", "pieces")}, sewn side by side
+      {wording.pieces(cloth.pieces.size)}, sewn side by side
       {wording.centimeters(width, cloth.threads_per_cm)} wide, {wording.threads(width)}
       {wording.centimeters(cloth.length, cloth.passes_per_cm)} long, {wording.passes(cloth.length)}
 

@@ -10,6 +10,8 @@ pub fn range(start: Size, length: Size) -> Text {
 
 pub fn lift(frames: Lift) -> Text { "[{frames.map(frame => "{frame}").join(" ")}]" }
 
+pub fn pieces(count: Int) -> Text { count.with_noun("piece", "pieces") }
+
 pub fn threads(count: Int) -> Text { count.with_noun("thread", "threads") }
 
 pub fn passes(count: Int) -> Text { count.with_noun("pass", "passes") }

@@ -1,0 +1,116 @@
+// The weavers' instructions. Each strip gets its warp and its threading, and then a table of passes
+// for each offset, so that nobody has to count into a pattern at the loom.
+import unicode
+import ./folding
+import ./loom { Cloth, Count, Frame, Pass, Piece, Strip, YarnId }
+import ./wording
+import ./yarn
+
+// These keep a line of a table short enough to follow.
+const threads_per_line = 16
+const passes_per_line = 8
+
+const heading = """
+  WEAVING
+    Threads are counted from the left with the face up, and passes from the start of a piece.
+    Numbers in brackets are the frames to lift for one pass. Keep to a weft until another is named.
+
+  """
+
+pub fn write(cloth: Cloth) -> Text {
+  strips = cloth.strips().map(strip => strip_section(cloth, strip))
+  "{heading}\n{strips.join("\n")}\n{sewing_section(cloth)}"
+}
+
+fn strip_section(cloth: Cloth, strip: Frozen<Strip>) -> Text {
+  var counts = Map<loom.Offset, Int>()
+  for piece in cloth.pieces {
+    if piece.strip.name == strip.name { counts.increment(piece.offset) }
+  }
+
+  pieces = counts.values().sum()
+  warp_length = wording.meters(pieces * yarn.piece_warp_cm(cloth) + cloth.loom_waste)
+  width = wording.centimeters(strip.threads.size, cloth.threads_per_cm)
+  colors = strip.threads.map(thread => thread.yarn)
+  frames = strip.threads.map(thread => thread.frame)
+  var section = """
+    STRIP {strip.name}
+      Wind {wording.threads(strip.threads.size)}, each {warp_length} long, for {wording.pieces(pieces)}.
+      Set them at {cloth.threads_per_cm} to the cm, which makes the strip {width} wide.
+      Beat {wording.passes(cloth.passes_per_cm)} to the cm.
+
+    {table("threads", "colors", colors, threads_per_line, line => color_line(cloth, line))}
+    {table("threads", "frames", frames, threads_per_line, frame_line)}
+    """
+  for offset, count in counts {
+    section.add("\n" + piece_section(cloth, Piece { strip, offset }, count))
+  }
+
+  section
+}
+
+fn piece_section(cloth: Cloth, piece: Piece, count: Int) -> Text {
+  passes = one_repeat(piece, cloth.length)
+  times = (cloth.length / passes.size).with_noun("time", "times")
+  left_over = cloth.length % passes.size
+  ending = if left_over == 0 { "" } else { ", and then again as far as pass {left_over}" }
+  """
+      Weave {wording.pieces(count)} of {wording.passes(cloth.length)}, marked {mark(piece)}.
+      For each, go through this table {times}{ending}.
+    {table("passes", "weft and lifts", passes, passes_per_line, line => pass_line(cloth, line))}
+    """
+}
+
+// The passes that a piece begins with, which then repeat to its end.
+fn one_repeat(piece: Piece, length: Count) -> List<Pass> {
+  claim 0 < result.size <= length
+  claim every row in 0..length { piece.pass(row) == result[row % result.size] }
+
+  wefts = piece.strip.weft.size
+  lifts = piece.strip.lifts.size
+  period = wefts / wefts.gcd(lifts) * lifts
+  List.filled_by(min(period, length), row => piece.pass(row))
+}
+
+fn table<T: Equal>(
+  counted: Str,
+  title: Str,
+  items: [T],
+  per_line: Size,
+  write_line: fn([T]) -> Text,
+) -> Text {
+  var rows: List<List<Text>> = [["    {counted}", "times", title]]
+  for block in folding.fold(items, per_line) {
+    line = write_line(items[block.start..block.start + block.size])
+    rows.push(["    {wording.range(block.start, block.length())}", "{block.times}", line])
+  }
+
+  unicode.format_table(rows, [:left, :right])
+}
+
+fn color_line(cloth: Cloth, yarns: [YarnId]) -> Text {
+  yarns.chunks_by(id => id).map(run => "{run.size} {cloth.yarns[run[0]].name}").join(", ")
+}
+
+fn frame_line(frames: [Frame]) -> Text { frames.map(frame => "{frame}").join(" ") }
+
+fn pass_line(cloth: Cloth, passes: [Pass]) -> Text {
+  runs = passes.chunks_by(pass => pass.yarn).map(run => {
+    lifts = run.map(pass => wording.lift(pass.lift)).join(" ")
+    "{cloth.yarns[run[0].yarn].name} {lifts}"
+  })
+
+  runs.join(", ")
+}
+
+fn sewing_section(cloth: Cloth) -> Text {
+  var section =
+    "SEWING\n  Lay the pieces face up with their starts level, and join them from the left:\n"
+  for at, piece in cloth.pieces { section.add("    {at + 1}. {mark(piece)}\n") }
+  section
+}
+
+// A piece's label, as the design would write it.
+fn mark(piece: Piece) -> Text {
+  if piece.offset == 0 { piece.strip.name } else { "{piece.strip.name}@{piece.offset}" }
+}

@@ -1,0 +1,61 @@
+import ./design
+
+const source = """
+  yarn red = #ff0000
+  yarn blue = #0000ff
+  strip band \{
+    warp = (red*3 blue)*4 blue*4
+    threading = point(1..3)
+    weft = red*8 blue*2
+    lifts = [1 3] 2
+  }
+  cloth \{
+    strips = band band@-3 band
+    length = 25 passes
+    threads_per_cm = 8
+    passes_per_cm = 5
+  }
+  """
+
+test "the whole sheet" {
+  expect write(design.parse(source)) == heading + """
+
+    STRIP band
+      Wind 20 threads, each 0.68 m long, for 3 pieces.
+      Set them at 8 to the cm, which makes the strip 2.5 cm wide.
+      Beat 5 passes to the cm.
+
+        threads  times  colors
+        1-16         4  3 red, 1 blue
+        17-20        4  1 blue
+
+        threads  times  frames
+        1-20         5  1 2 3 2
+
+      Weave 2 pieces of 25 passes, marked band.
+      For each, go through this table 2 times, and then again as far as pass 5.
+        passes  times  weft and lifts
+        1-8         4  red [1 3] [2]
+        9-10        1  blue [1 3] [2]
+
+      Weave 1 piece of 25 passes, marked band@-3.
+      For each, go through this table 2 times, and then again as far as pass 5.
+        passes  times  weft and lifts
+        1-3         1  red [2], blue [1 3] [2]
+        4-9         3  red [1 3] [2]
+        10          1  red [1 3]
+
+    SEWING
+      Lay the pieces face up with their starts level, and join them from the left:
+        1. band
+        2. band@-3
+        3. band
+
+    """
+}
+
+test "a table covers the weft and the lifts together, but no more than the piece" {
+  piece = design.parse(source.replace("blue*2", "blue")).pieces[0]
+  expect one_repeat(piece, 100).size == 18
+  expect one_repeat(piece, 7).size == 7
+}
