@@ -4,13 +4,22 @@ import io
 import system
 import ./design
 import ./instructions
+import ./loom
+import ./picture
 import ./report
 
-// Weaves the cloth that DESIGN describes, saves its instructions in FOLDER, and prints its size,
-// its yarn and its loose spans.
-data Options { design: cli.File, folder: cli.File }
+// Weaves the cloth that DESIGN describes, saves its picture and instructions in FOLDER, and prints
+// its size, its yarn and its loose spans.
+data Options {
+  design: cli.File,
+  folder: cli.File,
+  zoom: loom.Count?,  // how many pixels wide to draw each crossing
+}
 
 Options is cli.Cli { design as "DESIGN", folder as "FOLDER" }
+
+// A file's name and its contents.
+type Output = (Text, List<u8>)
 
 type WouldReplaceDesign {}
 
@@ -19,7 +28,7 @@ fn complain(exit_code: u8, message: Str) -> u8 {
 }
 
 // Saves each file in the folder, unless one of them would replace the design.
-fn save_all(files: [(Str, [u8])], folder: Path, design_file: Path) {
+fn save_all(files: [Output], folder: Path, design_file: Path) {
   io.make_folders(folder)
   for (name, _) in files {
     if io.is_same_file("{folder}/{name}", design_file) { fail WouldReplaceDesign {} }
@@ -35,9 +44,14 @@ fn main() -> u8 {
     return complain(1, "{options.design}:{e.line}:{e.column}: {e.message}")
   }
 
+  image = picture.draw(cloth, options.zoom) catch picture.TooLarge(_) {
+    return complain(1, "the picture would be too large for a PNG file")
+  }
+
   summary = report.summary(cloth)
   sheet = summary + "\n" + instructions.write(cloth)
-  save_all([("instructions.txt", sheet)], options.folder.path(), options.design.path()) catch e {
+  files: List<Output> = [("cloth.png", image), ("instructions.txt", sheet.into_bytes())]
+  save_all(files, options.folder.path(), options.design.path()) catch e {
     return match e {
       WouldReplaceDesign(_) =>
         complain(2, "the design would be overwritten, so choose another folder")

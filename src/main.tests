@@ -1,5 +1,5 @@
 // These tests run the real main on a simulated machine.
-import server/scenarios { CommandResult, read_file, run_command, write_file }
+import server/scenarios { CommandResult, read_file, read_file_bytes, run_command, write_file }
 
 const check = """
   yarn indigo = #1d2b5c
@@ -50,6 +50,20 @@ test "a design is woven" with scenarios {
     expect run_command("check.weave out") == CommandResult { stdout: check_summary }
     expect read_file("out/instructions.txt") is some(sheet)
       and sheet.starts_with(check_summary + "\nWEAVING\n")
+  })
+}
+
+test "the zoom sets the picture's size" with scenarios {
+  with_designs(() => {
+    expect run_command("check.weave out --zoom 3").exit_code == 0
+    expect read_file_bytes("out/cloth.png") is some(file)
+      and file.be32(16) == 108
+      and file.be32(20) == 120
+    expect run_command("check.weave out --zoom 0").exit_code == 2
+    expect run_command("check.weave out --zoom 2000000000") == CommandResult {
+      exit_code: 1,
+      stderr: "weave: the picture would be too large for a PNG file\n",
+    }
   })
 }
 
