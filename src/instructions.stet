@@ -6,7 +6,8 @@ import ./loom { Cloth, Count, Frame, Pass, Piece, Strip, YarnId }
 import ./wording
 import ./yarn
 
-// These keep a line of a table short enough to follow.
+// These keep the rows of a table, and their lines, short enough to follow.
+const items_per_row = 32
 const threads_per_line = 16
 const passes_per_line = 8
 
@@ -14,6 +15,7 @@ const heading = """
   WEAVING
     Threads are counted from the left with the face up, and passes from the start of a piece.
     Numbers in brackets are the frames to lift for one pass. Keep to a weft until another is named.
+    If a row of a table goes on over several lines, do all of them each time.
 
   """
 
@@ -80,9 +82,10 @@ fn table<T: Equal>(
   write_line: fn([T]) -> Text,
 ) -> Text {
   var rows: List<List<Text>> = [["    {counted}", "times", title]]
-  for block in folding.fold(items, per_line) {
-    line = write_line(items[block.start..block.start + block.size])
-    rows.push(["    {wording.range(block.start, block.length())}", "{block.times}", line])
+  for block in folding.fold(items, items_per_row) {
+    lines = items[block.start..block.start + block.size].chunks(per_line).map(write_line)
+    rows.push(["    {wording.range(block.start, block.length())}", "{block.times}", lines[0]])
+    for line in lines[1..] { rows.push(["", "", line]) }
   }
 
   unicode.format_table(rows, [:left, :right])

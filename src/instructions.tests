@@ -1,4 +1,5 @@
 import ./design
+import ./sequences
 
 const source = """
   yarn red = #ff0000
@@ -58,4 +59,10 @@ test "a table covers the weft and the lifts together, but no more than the piece
   piece = design.parse(source.replace("blue*2", "blue")).pieces[0]
   expect one_repeat(piece, 100).size == 18
   expect one_repeat(piece, 7).size == 7
+}
+
+test "a long repeat goes on over several lines" {
+  frames = sequences.repeat<Frame>([1, 2, 3, 4, 5], 3)
+  expect table("threads", "frames", frames, 3, frame_line).lines()[1..]
+    == ["    1-15         3  1 2 3", "                    4 5"]
 }
