@@ -2,13 +2,14 @@
 import cli
 import io
 import system
+import ./close_up
 import ./design
 import ./instructions
 import ./loom
 import ./picture
 import ./report
 
-// Weaves the cloth that DESIGN describes, saves its picture and instructions in FOLDER, and prints
+// Weaves the cloth that DESIGN describes, saves its pictures and instructions in FOLDER, and prints
 // its size, its yarn and its loose spans.
 data Options {
   design: cli.File,
@@ -25,6 +26,15 @@ type WouldReplaceDesign {}
 
 fn complain(exit_code: u8, message: Str) -> u8 {
   io.report(exit_code, "weave: {system.unquoted_line(message)}")
+}
+
+fn pictures(cloth: loom.Cloth, zoom: loom.Count?) -> List<Output> {
+  var files: List<Output> = [("cloth.png", picture.draw(cloth, zoom))]
+  for strip in cloth.strips() {
+    files.push(("strip-{strip.name}.png", close_up.draw(strip, cloth.yarns)))
+  }
+
+  files
 }
 
 // Saves each file in the folder, unless one of them would replace the design.
@@ -44,13 +54,13 @@ fn main() -> u8 {
     return complain(1, "{options.design}:{e.line}:{e.column}: {e.message}")
   }
 
-  image = picture.draw(cloth, options.zoom) catch picture.TooLarge(_) {
+  var files = pictures(cloth, options.zoom) catch picture.TooLarge(_) {
     return complain(1, "the picture would be too large for a PNG file")
   }
 
   summary = report.summary(cloth)
   sheet = summary + "\n" + instructions.write(cloth)
-  files: List<Output> = [("cloth.png", image), ("instructions.txt", sheet.into_bytes())]
+  files.push(("instructions.txt", sheet.into_bytes()))
   save_all(files, options.folder.path(), options.design.path()) catch e {
     return match e {
       WouldReplaceDesign(_) =>

@@ -48,6 +48,7 @@ const check_summary = """
 test "a design is woven" with scenarios {
   with_designs(() => {
     expect run_command("check.weave out") == CommandResult { stdout: check_summary }
+    expect read_file_bytes("out/strip-check.png") is some(file) and file[1..4] == "PNG".bytes
     expect read_file("out/instructions.txt") is some(sheet)
       and sheet.starts_with(check_summary + "\nWEAVING\n")
   })
