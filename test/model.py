@@ -1,0 +1,240 @@
+#!/usr/bin/env python3
+"""Runs the built program on random designs, and compares all it writes with a slow, plain loom.
+
+The picture is decoded by Python's zlib, and the instructions are followed as a weaver would.
+"""
+import itertools
+import math
+import os
+import random
+import re
+import struct
+import subprocess
+import zlib
+from fractions import Fraction
+from pathlib import Path
+from types import SimpleNamespace
+
+YARNS = {"red": "c81e28", "blue": "1428a0", "fùnfun": "f0f0e6"}
+
+
+def cycled(items, size):
+    return list(itertools.islice(itertools.cycle(items), size))
+
+
+def sequence(atom, depth):
+    """Returns the text of a random sequence, and what it expands to."""
+    if depth == 0:
+        text, item = atom()
+        return text, [item]
+    a, xs = sequence(atom, depth - 1)
+    b, ys = sequence(atom, random.randrange(depth))
+    n = random.randint(1, 4)
+    return random.choice([
+        (f"{a} {b}", xs + ys),
+        (f"{b} {a}", ys + xs),
+        (f"({a})*{n} {b}", xs * n + ys),
+        (f"mirror({a} {b})", xs + ys + (xs + ys)[::-1]),
+        (f"pivot({a} {b})", xs + ys + (xs + ys)[-2::-1]),
+        (f"point({a} {b})", xs + ys + (xs + ys)[-2:0:-1]),
+        (f"reverse({a} {b})", (xs + ys)[::-1]),
+        (f"interleave(({a})*2, fill({b}, 2))",
+         [item for pair in zip(xs * 2, itertools.cycle(cycled(ys, 2))) for item in pair]),
+    ])
+
+
+def random_strip(name):
+    def yarn():
+        return (random.choice(list(YARNS)),) * 2
+
+    def frame():
+        number = random.randint(1, 4)
+        return str(number), number
+
+    def lift():
+        frames = random.sample(sorted(set(threading)), random.randint(0, len(set(threading))))
+        return f"[{' '.join(map(str, frames))}]", frozenset(frames)
+
+    threading_text, threading = sequence(frame, random.randint(1, 3))
+    warp_text, warp = sequence(yarn, 2)
+    weft_text, weft = sequence(yarn, 2)
+    lifts_text, lifts = sequence(lift, random.randint(0, 3))
+    width, limit = len(threading) * random.randint(1, 3), random.randint(1, 5)
+    text = f"""let {name}_lifts = {lifts_text}
+        strip {name} {{
+          warp = fill({warp_text}, {width})
+          threading = {threading_text}
+          weft = {weft_text}
+          lifts = {name}_lifts
+          longest_span = {limit}
+        }}\n"""
+    return SimpleNamespace(name=name, text=text, warp=cycled(warp, width), weft=weft, lifts=lifts,
+                           threading=cycled(threading, width), limit=limit)
+
+
+def weave(warp, threading, passes):
+    return [[color if frame in lift else weft for color, frame in zip(warp, threading)]
+            for weft, lift in passes]
+
+
+def sew(pieces):
+    return [sum(rows, []) for rows in zip(*pieces)]
+
+
+def read_png(path):
+    data, at, chunks = Path(path).read_bytes(), 8, {}
+    assert data[:8] == b"\x89PNG\r\n\x1a\n"
+    while at < len(data):
+        size, kind = struct.unpack_from(">I4s", data, at)
+        end = at + 8 + size
+        assert struct.unpack_from(">I", data, end)[0] == zlib.crc32(data[at + 4:end])
+        chunks[kind] = chunks.get(kind, b"") + data[at + 8:end]
+        at = end + 4
+    width, height, *form = struct.unpack(">II5B", chunks[b"IHDR"])
+    raw, stride, rows = zlib.decompress(chunks[b"IDAT"]), 1 + 3 * width, []
+    assert form == [8, 2, 0, 0, 0] and kind == b"IEND" and len(raw) == stride * height
+    for at in range(0, len(raw), stride):
+        line = raw[at + 1:at + stride]
+        assert raw[at] == 0 or (raw[at] == 2 and not any(line))
+        rows.append(rows[-1] if raw[at] == 2 else line)
+    return rows
+
+
+def read_table(text, read_line):
+    rows = []
+    for line in text.splitlines():
+        if start := re.fullmatch(r"    (\d+)(?:-(\d+))? +(\d+)  (.*)", line):
+            rows.append((int(start[1]), int(start[2] or start[1]), int(start[3]), read_line(start[4])))
+        elif line.startswith(" " * 12):
+            rows[-1][3].extend(read_line(line.strip()))
+    items = []
+    for first, last, times, unit in rows:
+        assert (first, last) == (len(items) + 1, len(items) + times * len(unit))
+        items += unit * times
+    return items
+
+
+def follow_instructions(sheet):
+    """Returns the cloth that they make, and how many centimeters of each yarn they wind."""
+    def colors(line):
+        return [name for count, name in re.findall(r"(\d+) (\w+)", line) for _ in range(int(count))]
+
+    def passes(line):
+        return [(run.split()[0], set(map(int, lift.split())))
+                for run in line.split(", ") for lift in re.findall(r"\[(.*?)\]", run)]
+
+    weaving, sewing = sheet.split("\nSEWING\n")
+    woven, wound = {}, dict.fromkeys(YARNS, 0)
+    for section in weaving.split("\nSTRIP ")[1:]:
+        head, warp_table, threading_table, *pieces = section.split("\n\n")
+        warp = read_table(warp_table, colors)
+        threading = read_table(threading_table, lambda line: list(map(int, line.split())))
+        count, length = re.search(r"Wind (\d+) threads?, each ([\d.]+) m", head).groups()
+        assert int(count) == len(warp) == len(threading)
+        for color in warp:
+            wound[color] += Fraction(length) * 100
+        for piece in pieces:
+            table = read_table(piece, passes)
+            copies, mark = re.search(r"Weave (\d+) .* marked (.*)\.", piece).groups()
+            times, extra = re.search(r"table (\d+) times?(?:.* pass (\d+))?", piece).groups()
+            rows = weave(warp, threading, table * int(times) + table[:int(extra or 0)])
+            woven[mark] = [rows] * int(copies)
+    cloth = sew([woven[mark].pop() for mark in re.findall(r"\d+\. (.*)", sewing)])
+    assert not any(woven.values())
+    return cloth, wound
+
+
+def runs(line):
+    start = 0
+    for is_lifted, run in itertools.groupby(line):
+        length = len(list(run))
+        yield start, length, is_lifted
+        start += length
+
+
+def loose_spans(strip):
+    """Lays out three repeats, and keeps the warp spans that start in the middle one."""
+    repeat = len(strip.lifts)
+    for frame in set(strip.threading):
+        for start, length, is_lifted in runs([frame in lift for lift in strip.lifts * 3]):
+            subject = strip.name, f"warp on frame {frame}", "face" if is_lifted else "back"
+            if length == 3 * repeat:
+                yield *subject, "never"
+            elif repeat <= start < 2 * repeat and length > strip.limit:
+                yield *subject, f"{start - repeat + 1}-{start - repeat + length}"
+    for lift in set(strip.lifts):
+        name = f"weft of lift [{' '.join(map(str, sorted(lift)))}]"
+        for start, length, is_lifted in runs([frame in lift for frame in strip.threading]):
+            subject = strip.name, name, "back" if is_lifted else "face"
+            if length == len(strip.threading):
+                yield *subject, "never"
+            elif length > strip.limit:
+                yield *subject, f"{start + 1}-{start + length}"
+
+
+def warned_spans(summary):
+    for strip, thread, side, rest in re.findall(r"warning: (\w+): the (.*) is .* (face|back)(.*)", summary):
+        for where in re.findall(r"\d+-\d+", rest) or ["never"]:
+            yield strip, thread, side, where
+
+
+def check(seed):
+    random.seed(seed)
+    strips = {name: random_strip(name) for name in "ab"}
+
+    def piece():
+        name, offset = random.choice("ab"), random.choice([0, 0, 1, -5, 1000])
+        return f"{name}@{offset}", (name, offset)
+
+    layout, pieces = sequence(piece, random.randint(0, 2))
+    length, zoom = random.randint(1, 120), random.randint(1, 2)
+    across, along = random.randint(2, 5), random.randint(2, 5)
+    take_up, waste = random.randint(0, 30), random.randint(0, 60)
+    Path("design").write_text(
+        "".join(f"yarn {name} = #{color}\n" for name, color in YARNS.items())
+        + "".join(strip.text for strip in strips.values())
+        + f"""cloth {{
+          strips = {layout}
+          length = {length} passes
+          threads_per_cm = {across}
+          passes_per_cm = {along}
+          take_up = {take_up}%
+          loom_waste = {waste} cm
+        }}""", "utf-8")
+    command = [os.environ["PROGRAM"], "design", "out", "--zoom", str(zoom)]
+    summary = subprocess.run(command, check=True, stdout=subprocess.PIPE, encoding="utf-8").stdout
+
+    laid = [(strips[name], [(strips[name].weft[row % len(strips[name].weft)],
+                             strips[name].lifts[row % len(strips[name].lifts)])
+                            for row in range(offset, offset + length)]) for name, offset in pieces]
+    cloth = sew([weave(strip.warp, strip.threading, passes) for strip, passes in laid])
+    scale = zoom * max(across, along)
+    columns = [x * across // scale for x in range(math.ceil(len(cloth[0]) * scale / across))]
+    rows = [bytes.fromhex("".join(YARNS[row[column]] for column in columns)) for row in cloth]
+    assert read_png("out/cloth.png") == [
+        rows[y * along // scale] for y in range(math.ceil(length * scale / along))]
+
+    followed, wound = follow_instructions(Path("out/instructions.txt").read_text("utf-8"))
+    assert followed == cloth
+
+    used = [strips[name] for name in {name for name, _ in pieces}]
+    stretch = Fraction(100 + take_up, 100)
+    for yarn in YARNS:
+        threads = sum(strip.warp.count(yarn) for strip, _ in laid)
+        widths = [len(strip.warp) for strip, passes in laid for weft, _ in passes if weft == yarn]
+        warp = threads * math.ceil(length * stretch / along) + waste * sum(s.warp.count(yarn) for s in used)
+        weft = math.ceil(sum(widths) * stretch / across)
+        line = re.search(rf"^  {yarn} .*", summary, re.M)
+        told = re.findall(r"\d+", re.sub("[,.]", "", line[0])) if line else [0] * 5
+        assert list(map(int, told)) == [threads, len(widths), warp, weft, warp + weft]
+        assert wound[yarn] == warp
+
+    assert sorted(warned_spans(summary)) == sorted(span for strip in used for span in loose_spans(strip))
+
+
+for seed in range(200):
+    try:
+        check(seed)
+    except Exception:
+        print(f"seed {seed} failed:\n{Path('design').read_text('utf-8')}")
+        raise
