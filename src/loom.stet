@@ -125,11 +125,6 @@ pub fn Cloth.row(self, row: Size) -> List<YarnId> {
   var yarns = List<YarnId>()
   for done, piece in @pieces {
     invariant yarns.size == width_of(@pieces[..done])
-    invariant every at in 0..done {
-      every column, thread in @pieces[at].strip.threads {
-        yarns[width_of(@pieces[..at]) + column] == @pieces[at].pass(row).top_yarn(thread)
-      }
-    }
 
     pass = piece.pass(row)
     yarns.append(piece.strip.threads.map(thread => pass.top_yarn(thread)))

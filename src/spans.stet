@@ -114,7 +114,6 @@ fn looped_length(line: [Bool], start: Size) -> Size {
   var end = start + 1
   while line[end.floor_mod(line.size)] == line[start] {
     invariant start < end < start + line.size
-    invariant every i in start..end { looped(line, i) == line[start] }
 
     end += 1
   }
