@@ -173,7 +173,7 @@ fn read_cloth(edit input: Reader, names: Names, yarns: [Yarn], start: Size) -> C
   }
 
   passes = match length {
-    :cm(cm) => expressions.checked_size(input, start, cm * passes_per_cm)
+    :cm(cm) => expressions.checked_size(input, start, cm * passes_per_cm, "passes")
     :passes(count) => count
   }
 
@@ -187,7 +187,7 @@ fn read_cloth(edit input: Reader, names: Names, yarns: [Yarn], start: Size) -> C
     loom_waste,
   }
 
-  _ = expressions.checked_size(input, start, cloth.width())
+  _ = expressions.checked_size(input, start, cloth.width(), "threads")
   cloth
 }
 

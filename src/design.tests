@@ -81,7 +81,7 @@ test "mistakes in the cloth" {
   expect problem("length = 2 cm", "") == "12: the cloth has no length"
   expect problem("2 cm", "2.5 cm") == "14: expected cm or passes, but found '.'"
   expect problem("2 cm", "2000000000 cm")
-    == "12: this comes to 10000000000, and a picture can only show 2147483647"
+    == "12: this comes to 10000000000 passes, and a picture can only show 2147483647"
   expect problem("band@-3", "cream") == "13: expected strips, but item 2 is a yarn"
 }
 

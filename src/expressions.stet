@@ -53,7 +53,7 @@ pub fn read(edit input: Reader, names: Names) -> Sequence {
     items.append(read_term(edit input, names))
   }
 
-  _ = checked_size(input, start, items.size)
+  _ = checked_size(input, start, items.size, "items")
   items
 }
 
@@ -64,7 +64,7 @@ fn read_term(edit input: Reader, names: Names) -> Sequence {
   loop {
     if input.eat("*") {
       times = input.number("a number of repeats", 1, max_count)
-      _ = checked_size(input, start, i128(items.size) * times)
+      _ = checked_size(input, start, i128(items.size) * times, "items")
       items = sequences.repeat(items, times)
     } else if input.eat("@") {
       passes = input.number("an offset", -max_count, max_count)
@@ -152,16 +152,19 @@ fn interleaved(input: Reader, start: Size, parts: [List<Item>]) -> Sequence {
     )
   }
 
-  _ = checked_size(input, start, i128(rounds) * parts.size)
+  _ = checked_size(input, start, i128(rounds) * parts.size, "items")
   sequences.interleave(parts, rounds)
 }
 
 // Fails unless that many threads, passes or strips could be drawn.
-pub fn checked_size(input: Reader, start: Size, size: i128) -> Count {
+pub fn checked_size(input: Reader, start: Size, size: i128, unit: Str) -> Count {
   require size > 0
 
   if size > max_count {
-    fail input.error_at(start, "this comes to {size}, and a picture can only show {max_count}")
+    fail input.error_at(
+      start,
+      "this comes to {size} {unit}, and a picture can only show {max_count}",
+    )
   }
 
   Int(size)

@@ -74,7 +74,7 @@ test "mistakes are reported where they are" {
 
 test "what's too large is refused before it's built" {
   expect problem("pair*2000000000")
-    == "1: this comes to 4000000000, and a picture can only show 2147483647"
+    == "1: this comes to 4000000000 items, and a picture can only show 2147483647"
   expect problem("band@2147483647@1") == "1: these offsets add up to too many passes"
   expect expand("(".repeat(1000)) fails TooDeep {}
 }
