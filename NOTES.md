@@ -18,3 +18,22 @@
 5. Every overlong span is warned of, on the face or the back, even where it crosses the join between
    repeats. No span is warned of that isn't in the pattern.
 6. A weaver who follows the instructions makes the cloth in the picture.
+
+## Other rules
+- Warp spans are found as though the lifts repeated forever. So a cloth that's shorter than two
+  repeats may be warned of a span that it doesn't reach.
+- A warning counts passes from the start of the strip's lifts, as in a piece with no offset. A span
+  that crosses the join goes on counting into the second repeat.
+- A thread or a pass that's never bound is warned of even if it's shorter than the limit.
+- Lifting a frame that has no thread in that strip is a mistake in the design.
+- Strips and yarns that the cloth doesn't use get no warnings, instructions or totals.
+- All the pieces of one strip are woven end to end on one warp, so its loom waste is counted once.
+  Nothing is allowed for seams, hems or shrinking.
+- All the strips of a cloth have the same threads and passes to the centimeter.
+- A close-up has square crossings, and shows the strip with no offset.
+- Without `--zoom`, a crossing's shorter side is 2 pixels, or more in a small sample.
+- No number, sequence or side of a picture can be over 2,147,483,647, which is the most that PNG
+  allows. Below that, only memory and time limit a design's size. Take-up is at most 100%, and
+  brackets nest less than 500 deep.
+- Nothing is saved if the design has a mistake, or would be overwritten. Each file is replaced whole,
+  one after another, and other files in the folder stay, such as the close-up of a renamed strip.
