@@ -81,7 +81,8 @@ Proved, for every input:
 - The list of passes behind each table of instructions, when it's repeated, gives the whole piece.
   Folding a list into repeated rows loses nothing and changes nothing.
 
-Only tested: reading a design, the wording and numbering of what's printed, the totals line, the
-length of warp to wind, and turning crossings into PNG files and close-ups. For those, test/model.py
-weaves 200 random designs on a plain loom of its own. It compares every pixel of cloth.png, every
-yarn's figures and every warning, and follows the instructions to see that they make the same cloth.
+Only tested: reading a design, the wording and numbering of what's printed, which side a span lies
+on, the totals line, the length of warp to wind, and turning crossings into PNG files and close-ups.
+Beside the unit tests, test/model.py weaves 200 random designs on a plain loom of its own. It
+compares every pixel of cloth.png, every yarn's figures and every warning, and follows the
+instructions to see that they make the same cloth.
