@@ -49,6 +49,15 @@ fn crossing_row(
   loose: Map<Place, List<Bool>>,
   row: Size,
 ) -> List<Crossing> {
+  claim result.size == strip.threads.size
+
+  // Each crossing shows the warp thread if its frame is lifted, and otherwise the weft.
+  claim every column, thread in strip.threads {
+    is_lifted = strip.lifts[row % strip.lifts.size].has(thread.frame)
+    on_top = if is_lifted { thread.yarn } else { strip.weft[row % strip.weft.size] }
+    result[column].is_lifted == is_lifted and result[column].color == yarns[on_top].color
+  }
+
   pass = Piece { strip, offset: 0 }.pass(row)
   loose_weft = loose.get(:weft(pass.lift))
   List.filled_by(strip.threads.size, column => {

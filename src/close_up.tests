@@ -28,6 +28,23 @@ test "a weft span is marked on each pass that makes it" {
   expect List.filled_by(3, row => marks(strip, row)) == [" ---- ", " .... ", " ---- "]
 }
 
+test "a crossing has the color of the thread on top" {
+  yarns = List.filled_by(4, id => Yarn { name: "{id}", color: Color { ..white, red: u8(id) } })
+  strip = Frozen.of(Strip {
+    name: "sample",
+    threads: [loom.Thread { yarn: 0, frame: 1 }, loom.Thread { yarn: 1, frame: 2 }],
+    weft: [2, 2, 3],
+    lifts: [[1], [2]],
+    longest_span: 3,
+  })
+
+  shown = List.filled_by(4, row => {
+    crossing_row(strip, yarns, Map(), row).map(crossing => Int(pixel(crossing, 3, 3).red))
+  })
+
+  expect shown == [[0, 2], [2, 1], [0, 3], [2, 1]]
+}
+
 test "the close-up shows two repeats" {
   file = draw(strip_with([1, 2], List.filled(30, [1])), white_yarn)
   expect file.be32(16) == 2 * 12 and file.be32(20) == 60 * 12

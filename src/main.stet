@@ -29,6 +29,17 @@ fn complain(exit_code: u8, message: Str) -> u8 {
 }
 
 fn pictures(cloth: loom.Cloth, zoom: loom.Count?) -> List<Output> {
+  // After the cloth comes a close-up of each strip, under that strip's own name.
+  claim if succeeds {
+    result.size == 1 + cloth.strips().size
+      and result[0].0 == "cloth.png"
+      and result[0].1 == picture.draw(cloth, zoom)
+      and every at, strip in cloth.strips() {
+        result[1 + at].0 == "strip-{strip.name}.png"
+          and result[1 + at].1 == close_up.draw(strip, cloth.yarns)
+      }
+  }
+
   var files: List<Output> = [("cloth.png", picture.draw(cloth, zoom))]
   for strip in cloth.strips() {
     files.push(("strip-{strip.name}.png", close_up.draw(strip, cloth.yarns)))

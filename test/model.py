@@ -1,13 +1,14 @@
 #!/usr/bin/env python3
 """Runs the built program on random designs, and compares all it writes with a slow, plain loom.
 
-The picture is decoded by Python's zlib, and the instructions are followed as a weaver would.
+The pictures are decoded by Python's zlib, and the instructions are followed as a weaver would.
 """
 import itertools
 import math
 import os
 import random
 import re
+import shutil
 import struct
 import subprocess
 import zlib
@@ -16,6 +17,7 @@ from pathlib import Path
 from types import SimpleNamespace
 
 YARNS = {"red": "c81e28", "blue": "1428a0", "fùnfun": "f0f0e6"}
+PINK, CELL = "ff1fb4", 12
 
 
 def cycled(items, size):
@@ -178,6 +180,39 @@ def warned_spans(summary):
             yield strip, thread, side, where
 
 
+def is_loose(line, limit):
+    return [length > limit or length == len(line) for _, length, _ in runs(line) for _ in range(length)]
+
+
+def close_up(strip):
+    """Each crossing's color, the thread on top, and its mark, which is solid on a loose top thread."""
+    height = max(48, 2 * len(strip.weft), 2 * len(strip.lifts))
+    repeat = len(strip.lifts)
+    loose_warp = {frame: is_loose([frame in lift for lift in strip.lifts * 3], strip.limit)[repeat:]
+                  for frame in set(strip.threading)}
+    for row, (weft, lift) in enumerate(zip(cycled(strip.weft, height), cycled(strip.lifts, height))):
+        loose_weft = is_loose([frame in lift for frame in strip.threading], strip.limit)
+        for warp, frame, is_weft_loose in zip(strip.warp, strip.threading, loose_weft):
+            loose = {"warp": loose_warp[frame][row % repeat], "weft": is_weft_loose}
+            color, top = (warp, "warp") if frame in lift else (weft, "weft")
+            yield YARNS[color], top, top if loose[top] else "dot" if any(loose.values()) else None
+
+
+def read_close_up(path, threads):
+    """Reads the same from the picture, where a thread is darker along its two sides."""
+    rows = read_png(path)
+    assert len(rows[0]) == 3 * CELL * threads and len(rows) % CELL == 0
+    for top, left in itertools.product(range(0, len(rows), CELL), range(0, CELL * threads, CELL)):
+        def pixel(x, y):
+            return rows[top + y][3 * (left + x):3 * (left + x + 1)].hex()
+
+        color = pixel(3, 3)
+        on_top = {(True, False): "warp", (False, True): "weft"}[pixel(3, 0) == color, pixel(0, 3) == color]
+        marks = pixel(6, 0) == PINK, pixel(0, 6) == PINK, pixel(6, 6) == PINK
+        yield color, on_top, {(True, False, True): "warp", (False, True, True): "weft",
+                              (False, False, True): "dot", (False, False, False): None}[marks]
+
+
 def check(seed):
     random.seed(seed)
     strips = {name: random_strip(name) for name in "ab"}
@@ -201,6 +236,7 @@ def check(seed):
           take_up = {take_up}%
           loom_waste = {waste} cm
         }}""", "utf-8")
+    shutil.rmtree("out", ignore_errors=True)
     command = [os.environ["PROGRAM"], "design", "out", "--zoom", str(zoom)]
     summary = subprocess.run(command, check=True, stdout=subprocess.PIPE, encoding="utf-8").stdout
 
@@ -218,6 +254,10 @@ def check(seed):
     assert followed == cloth
 
     used = [strips[name] for name in {name for name, _ in pieces}]
+    assert set(os.listdir("out")) == {"cloth.png", "instructions.txt", *(f"strip-{s.name}.png" for s in used)}
+    for strip in used:
+        assert list(read_close_up(f"out/strip-{strip.name}.png", len(strip.warp))) == list(close_up(strip))
+
     stretch = Fraction(100 + take_up, 100)
     for yarn in YARNS:
         threads = sum(strip.warp.count(yarn) for strip, _ in laid)
