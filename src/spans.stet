@@ -14,6 +14,13 @@ pub spec fn is_span(line: [Bool], start: Int, length: Int) -> Bool {
     and (end == line.size or line[end] != line[start])
 }
 
+// Whether each span starts after the one before it, so that none is listed twice.
+pub spec fn is_in_order(spans: [Span]) -> Bool {
+  every i in 0..spans.size {
+    every j in 0..i { spans[j].start < spans[i].start }
+  }
+}
+
 // The spans of a line that stops at both its edges, as a pass does, which are longer than `limit`
 // or never bound.
 pub fn between_edges(line: [Bool], limit: Count) -> List<Span> {
@@ -31,8 +38,12 @@ pub fn between_edges(line: [Bool], limit: Count) -> List<Span> {
     }
   }
 
+  claim is_in_order(result)
+
   var spans = List<Span>()
   for start, is_lifted in line {
+    invariant is_in_order(spans) and every span in spans { span.start < start }
+
     if start > 0 and line[start - 1] == is_lifted { continue }
     length = length_to_edge(line, start)
     if length > limit or length == line.size { spans.push(Span { start, length, is_lifted }) }
@@ -92,12 +103,16 @@ pub fn around_repeat(line: [Bool], limit: Count) -> List<Span> {
     }
   }
 
+  claim is_in_order(result)
+
   if line.all(is_lifted => is_lifted == line[0]) {
     return [Span { start: 0, length: line.size, is_lifted: line[0] }]
   }
 
   var spans = List<Span>()
   for start, is_lifted in line {
+    invariant is_in_order(spans) and every span in spans { span.start < start }
+
     if line[(start - 1).floor_mod(line.size)] == is_lifted { continue }
     length = looped_length(line, start)
     if length > limit { spans.push(Span { start, length, is_lifted }) }
@@ -121,16 +136,81 @@ fn looped_length(line: [Bool], start: Size) -> Size {
   end - start
 }
 
+// A stretch that's unbound for longer than the limit lies inside one of the spans that are found.
+pub proof fn is_found_between_edges(line: [Bool], limit: Count, from: Int, length: Int) {
+  require between_edges(line, limit) returns _
+  require 0 <= from, from + length <= line.size, length > limit
+  require every i in from..from + length { line[i] == line[from] }
+  claim any span in between_edges(line, limit) {
+    span.is_lifted == line[from]
+      and span.start <= from
+      and from + length <= span.start + span.length
+  }
+
+  decreases from
+
+  if from > 0 and line[from - 1] == line[from] {
+    is_found_between_edges(line, limit, from - 1, length + 1)
+  } else {
+    prove is_span(line, from, length_to_edge(line, from))
+    prove length <= length_to_edge(line, from)
+  }
+}
+
+// Whether `length` crossings from `from` lie inside a span that comes round every `repeat`
+// crossings.
+pub spec fn covers(span: Span, repeat: Int, from: Int, length: Int) -> Bool {
+  repeat > 0
+    and (span.length == repeat or (from - span.start).floor_mod(repeat) + length <= span.length)
+}
+
+// The same for a line that repeats, wherever the stretch begins.
+pub proof fn is_found_around_repeat(line: [Bool], limit: Count, from: Int, length: Int) {
+  require line.size > 0, around_repeat(line, limit) returns _, length > limit
+  require every i in from..from + length { looped(line, i) == looped(line, from) }
+  claim any span in around_repeat(line, limit) {
+    span.is_lifted == looped(line, from) and covers(span, line.size, from, length)
+  }
+
+  if line.find_where(is_lifted => is_lifted != looped(line, from)) is some(other) {
+    first = span_start(line, from, 1 + (from - 1 - other).floor_mod(line.size))
+    start = first.floor_mod(line.size)
+    repeats_alike(line, first, -1)
+    found = looped_length(line, start)
+    repeats_alike(line, first, found)
+    prove looped(line, first + found) != looped(line, from)
+    prove from + length <= first + found
+    span = Span { start, length: found, is_lifted: line[start] }
+    prove around_repeat(line, limit).has(span)
+    prove (from - start).floor_mod(line.size) == from - first
+    prove covers(span, line.size, from, length)
+  } else {
+    prove is_never_bound(line)
+    prove covers(around_repeat(line, limit)[0], line.size, from, length)
+  }
+}
+
+// Walks back from `from` to where its span starts, which is less than `back` crossings away.
+spec fn span_start(line: [Bool], from: Int, back: Int) -> Int {
+  claim result <= from and every i in result..=from { looped(line, i) == looped(line, from) }
+  claim if back > 0 and looped(line, from - back) != looped(line, from) {
+    looped(line, result - 1) != looped(line, from)
+  }
+
+  decreases back
+
+  if back <= 0 or looped(line, from - 1) != looped(line, from) { return from }
+  span_start(line, from - 1, back - 1)
+}
+
 // If nothing is found, then no stretch that's longer than the limit goes unbound.
 pub proof fn is_bound_between_edges(line: [Bool], limit: Count, from: Int) {
   require between_edges(line, limit) returns _, between_edges(line, limit).is_empty()
   require 0 <= from, from + limit < line.size
   claim any i in from..from + limit { line[i] != line[i + 1] }
 
-  if from > 0 and line[from - 1] == line[from] {
-    is_bound_between_edges(line, limit, from - 1)
-  } else {
-    prove is_span(line, from, length_to_edge(line, from))
+  if every i in from..=from + limit { line[i] == line[from] } {
+    is_found_between_edges(line, limit, from, limit + 1)
   }
 }
 
@@ -140,29 +220,18 @@ pub proof fn is_bound_around_repeat(line: [Bool], limit: Count, from: Int) {
   require around_repeat(line, limit) returns _, around_repeat(line, limit).is_empty()
   claim any i in from..from + limit { looped(line, i) != looped(line, i + 1) }
 
-  if line.find_where(is_lifted => is_lifted != looped(line, from)) is some(other) {
-    is_bound_after(line, limit, from, 1 + (from - 1 - other).floor_mod(line.size))
+  if every i in from..from + limit { looped(line, i) == looped(line, i + 1) } {
+    stays_alike(line, from, limit)
+    is_found_around_repeat(line, limit, from, limit + 1)
   }
 }
 
-// Walks back from `from` to where its span starts, which is at most `back` crossings away.
-proof fn is_bound_after(line: [Bool], limit: Count, from: Int, back: Int) {
-  require line.size > 0, back > 0, looped(line, from - back) != looped(line, from)
-  require around_repeat(line, limit) returns _, around_repeat(line, limit).is_empty()
-  claim any i in from..from + limit { looped(line, i) != looped(line, i + 1) }
-  decreases back
+proof fn stays_alike(line: [Bool], from: Int, steps: Int) {
+  require every i in from..from + steps { looped(line, i) == looped(line, i + 1) }
+  claim every i in from..=from + steps { looped(line, i) == looped(line, from) }
+  decreases steps
 
-  if looped(line, from - 1) == looped(line, from) {
-    is_bound_after(line, limit, from - 1, back - 1)
-  } else {
-    start = from.floor_mod(line.size)
-    repeats_alike(line, from, -1)
-    length = looped_length(line, start)
-    prove length <= limit
-    repeats_alike(line, from, length - 1)
-    repeats_alike(line, from, length)
-    prove looped(line, from + length - 1) != looped(line, from + length)
-  }
+  if steps > 0 { stays_alike(line, from, steps - 1) }
 }
 
 proof fn repeats_alike(line: [Bool], from: Int, ahead: Int) {
