@@ -71,12 +71,16 @@ fn span_section(cloth: Cloth) -> Text {
 
 // Describes spans that have the same length and lie on the same side.
 fn describe(strip: Strip, place: warnings.Place, alike: [Span]) -> Text {
+  proved require every span in alike {
+    span.length == alike[0].length and place.side(span) == place.side(alike[0])
+  }
+
   length = alike[0].length
+  side = place.side(alike[0]).name
   ranges = alike.map(span => wording.range(span.start, span.length)).join(", ")
   match place {
     :warp(frame) => {
       subject = "the warp on frame {frame}"
-      side = if alike[0].is_lifted { "face" } else { "back" }
       repeat = strip.lifts.size
       if length == repeat { return "{subject} is never bound, and lies on the {side}" }
       crosses_join = alike.any(span => span.start + span.length > repeat)
@@ -85,7 +89,6 @@ fn describe(strip: Strip, place: warnings.Place, alike: [Span]) -> Text {
     }
     :weft(lift) => {
       subject = "the weft of lift {wording.lift(lift)}"
-      side = if alike[0].is_lifted { "back" } else { "face" }
       if length == strip.threads.size { return "{subject} is never bound, and lies on the {side}" }
       "{subject} is loose on the {side} for {length} threads: {ranges}"
     }

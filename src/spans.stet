@@ -203,6 +203,21 @@ spec fn span_start(line: [Bool], from: Int, back: Int) -> Int {
   span_start(line, from - 1, back - 1)
 }
 
+// A span that's found is there in every repeat, with a binding on each side unless it's never
+// bound.
+pub proof fn comes_round(line: [Bool], limit: Count, span: Span, position: Int) {
+  require line.size > 0, around_repeat(line, limit) returns _, around_repeat(line, limit).has(span)
+
+  spec at = (position - span.start).floor_mod(line.size)
+  claim if at <= span.length or at == line.size - 1 {
+    (looped(line, position) == span.is_lifted) == (at < span.length)
+  }
+
+  repeats_alike(line, position - span.start, span.start)
+  prove looped(line, position) == looped(line, span.start + at)
+  prove looped(line, span.start + line.size - 1) == looped(line, span.start - 1)
+}
+
 // If nothing is found, then no stretch that's longer than the limit goes unbound.
 pub proof fn is_bound_between_edges(line: [Bool], limit: Count, from: Int) {
   require between_edges(line, limit) returns _, between_edges(line, limit).is_empty()

@@ -8,6 +8,16 @@ pub type Place = warp(Frame) | weft(Lift)
 
 pub data Warning { place: Place, spans: List<Span> }
 
+pub type Side = face | back
+
+// The side of the cloth on which a span's loose thread lies.
+pub fn Place.side(self, span: Span) -> Side {
+  match self {
+    :warp(_) => if span.is_lifted { :face } else { :back }
+    :weft(_) => if span.is_lifted { :back } else { :face }
+  }
+}
+
 pub fn loose_spans(strip: Strip, place: Place) -> List<Span> {
   match place {
     :warp(frame) => spans.around_repeat(warp_line(strip, frame), strip.longest_span)
@@ -15,9 +25,17 @@ pub fn loose_spans(strip: Strip, place: Place) -> List<Span> {
   }
 }
 
-fn warp_line(strip: Strip, frame: Frame) -> List<Bool> { strip.lifts.map(lift => lift.has(frame)) }
+fn warp_line(strip: Strip, frame: Frame) -> List<Bool> {
+  claim result.size == strip.lifts.size
+  claim every at, lift in strip.lifts { result[at] == lift.has(frame) }
+
+  strip.lifts.map(lift => lift.has(frame))
+}
 
 fn weft_line(strip: Strip, lift: Lift) -> List<Bool> {
+  claim result.size == strip.threads.size
+  claim every column, thread in strip.threads { result[column] == lift.has(thread.frame) }
+
   strip.threads.map(thread => lift.has(thread.frame))
 }
 
@@ -31,6 +49,8 @@ fn places(strip: Strip) -> List<Place> {
       :weft(lift) => strip.lifts.has(lift)
     }
   }
+
+  claim result.all_distinct(place => place)
 
   frames = Set.of(strip.threads.map(thread => thread.frame)).keys().sorted()
   lifts = Set.of(strip.lifts).keys()
@@ -48,13 +68,80 @@ pub fn find(strip: Strip) -> List<Warning> {
     loose_spans(strip, place).is_empty() or result.any(warning => warning.place == place)
   }
 
+  // Nothing is listed twice.
+  claim result.all_distinct(warning => warning.place)
+  claim every warning in result { spans.is_in_order(warning.spans) }
+
   var warnings = List<Warning>()
-  for place in places(strip) {
+  for done, place in places(strip) {
+    invariant every warning in warnings { places(strip)[..done].has(warning.place) }
+    invariant warnings.all_distinct(warning => warning.place)
+
     found = loose_spans(strip, place)
     if not found.is_empty() { warnings.push(Warning { place, spans: found }) }
   }
 
   warnings
+}
+
+// A warned warp span is in the pattern. Wherever it comes round in a piece, each thread of its
+// frame lies on the side that's named, and is on the other side just before it and just after.
+pub proof fn warned_warp_span_is_woven(piece: Piece, warning: Warning, span: Span, frame: Frame) {
+  require find(piece.strip) returns _, find(piece.strip).has(warning), warning.spans.has(span)
+  require warning.place == :warp(frame)
+
+  spec repeat = piece.strip.lifts.size
+  claim piece.strip.threads.any(thread => thread.frame == frame)
+  claim span.start < repeat and 0 < span.length <= repeat
+  claim span.length > piece.strip.longest_span or span.length == repeat
+  claim every column, thread in piece.strip.threads {
+    every row in 0..loom.max_count {
+      at = (row + piece.offset - span.start).floor_mod(repeat)
+      if thread.frame == frame and (at <= span.length or at == repeat - 1) {
+        (warp_side(piece, row, column) == warning.place.side(span)) == (at < span.length)
+      }
+    }
+  }
+
+  line = warp_line(piece.strip, frame)
+  prove every row in 0..loom.max_count {
+    at = (row + piece.offset - span.start).floor_mod(repeat)
+    if at <= span.length or at == repeat - 1 {
+      (spans.looped(line, row + piece.offset) == span.is_lifted) == (at < span.length)
+    }
+  } by {
+    spans.comes_round(line, piece.strip.longest_span, span, row + piece.offset)
+  }
+}
+
+// So is a warned weft span, on every pass that has its lift.
+pub proof fn warned_weft_span_is_woven(piece: Piece, warning: Warning, span: Span, lift: Lift) {
+  require find(piece.strip) returns _, find(piece.strip).has(warning), warning.spans.has(span)
+  require warning.place == :weft(lift)
+
+  spec width = piece.strip.threads.size
+  spec end = span.start + span.length
+  claim piece.strip.lifts.has(lift)
+  claim span.start < end <= width
+  claim span.length > piece.strip.longest_span or span.length == width
+  claim every row in 0..loom.max_count {
+    every column in 0..width {
+      if piece.pass(row).lift == lift and span.start - 1 <= column <= end {
+        (weft_side(piece, row, column) == warning.place.side(span)) == (span.start <= column < end)
+      }
+    }
+  }
+}
+
+// The thread on the face is the one that the picture shows, and the other is on the back.
+pub proof fn the_face_shows(piece: Piece, row: Size, column: Size) {
+  require column < piece.strip.threads.size
+
+  spec thread = piece.strip.threads[column]
+  spec pass = piece.pass(row)
+  claim if warp_side(piece, row, column) == :face { pass.top_yarn(thread) == thread.yarn }
+  claim if weft_side(piece, row, column) == :face { pass.top_yarn(thread) == pass.yarn }
+  claim warp_side(piece, row, column) != weft_side(piece, row, column)
 }
 
 // In a strip with no warnings, no warp thread stays up or down for more passes than the limit,
@@ -87,4 +174,12 @@ pub proof fn weft_is_bound(piece: Piece, row: Size, from: Size) {
 
 spec fn is_lifted(piece: Piece, row: Size, column: Size) -> Bool {
   piece.strip.threads.get(column) is some(thread) and piece.pass(row).lift.has(thread.frame)
+}
+
+spec fn warp_side(piece: Piece, row: Size, column: Size) -> Side {
+  if is_lifted(piece, row, column) { :face } else { :back }
+}
+
+spec fn weft_side(piece: Piece, row: Size, column: Size) -> Side {
+  if is_lifted(piece, row, column) { :back } else { :face }
 }
