@@ -136,10 +136,12 @@ fn looped_length(line: [Bool], start: Size) -> Size {
   end - start
 }
 
-// A stretch that's unbound for longer than the limit lies inside one of the spans that are found.
+// A stretch that's unbound for longer than the limit, or for the whole line, lies inside one of the
+// spans that are found.
 pub proof fn is_found_between_edges(line: [Bool], limit: Count, from: Int, length: Int) {
   require between_edges(line, limit) returns _
-  require 0 <= from, from + length <= line.size, length > limit
+  require 0 <= from, from + length <= line.size, length > 0
+  require length > limit or length == line.size
   require every i in from..from + length { line[i] == line[from] }
   claim any span in between_edges(line, limit) {
     span.is_lifted == line[from]

@@ -84,6 +84,69 @@ pub fn find(strip: Strip) -> List<Warning> {
   warnings
 }
 
+// If a warp thread stays on one side for more passes than the limit, at any offset and anywhere
+// along a piece, then a warning for its frame has a span that covers them and names that side.
+pub proof fn long_warp_span_is_warned(piece: Piece, column: Size, from: Size, length: Size) {
+  require find(piece.strip) returns _, column < piece.strip.threads.size
+  require length > piece.strip.longest_span, from + length <= loom.max_count
+
+  spec side = warp_side(piece, from, column)
+
+  require every row in from..from + length { warp_side(piece, row, column) == side }
+
+  claim any warning in find(piece.strip) {
+    warning.place == :warp(piece.strip.threads[column].frame) and any span in warning.spans {
+      warning.place.side(span) == side
+        and spans.covers(span, piece.strip.lifts.size, from + piece.offset, length)
+    }
+  }
+
+  line = warp_line(piece.strip, piece.strip.threads[column].frame)
+  start = from + piece.offset
+  prove every at in start..start + length {
+    spans.looped(line, at) == spans.looped(line, start)
+  } by {
+    prove warp_side(piece, at - piece.offset, column) == side
+  }
+
+  spans.is_found_around_repeat(line, piece.strip.longest_span, start, length)
+}
+
+// A warp thread that never changes sides is warned of, however few the lifts are.
+pub proof fn unbound_warp_is_warned(strip: Strip, thread: loom.Thread, side: Side) {
+  require find(strip) returns _, strip.threads.has(thread)
+  require every lift in strip.lifts { lift.has(thread.frame) == (side == :face) }
+  claim any warning in find(strip) {
+    warning.place == :warp(thread.frame) and any span in warning.spans {
+      warning.place.side(span) == side and span.length == strip.lifts.size
+    }
+  }
+
+  prove spans.is_never_bound(warp_line(strip, thread.frame))
+  prove loose_spans(strip, :warp(thread.frame))[0].length == strip.lifts.size
+}
+
+// The same for a pass that stays on one side for more threads than the limit, or for all of them.
+pub proof fn long_weft_span_is_warned(piece: Piece, row: Size, from: Size, length: Size) {
+  require find(piece.strip) returns _, from + length <= piece.strip.threads.size
+  require length > piece.strip.longest_span or length == piece.strip.threads.size
+
+  spec side = weft_side(piece, row, from)
+
+  require every column in from..from + length { weft_side(piece, row, column) == side }
+
+  claim any warning in find(piece.strip) {
+    warning.place == :weft(piece.pass(row).lift) and any span in warning.spans {
+      warning.place.side(span) == side
+        and span.start <= from
+        and from + length <= span.start + span.length
+    }
+  }
+
+  line = weft_line(piece.strip, piece.pass(row).lift)
+  spans.is_found_between_edges(line, piece.strip.longest_span, from, length)
+}
+
 // A warned warp span is in the pattern. Wherever it comes round in a piece, each thread of its
 // frame lies on the side that's named, and is on the other side just before it and just after.
 pub proof fn warned_warp_span_is_woven(piece: Piece, warning: Warning, span: Span, frame: Frame) {
