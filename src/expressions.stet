@@ -94,7 +94,7 @@ fn read_atom(edit input: Reader, names: Names) -> Sequence {
   if input.open("[") {
     frames: Lift = if input.peek() == ']' { [] } else { read_frames(edit input, names) }
     input.close("]")
-    return [:lift(Set.of(frames).keys().sorted())]
+    return [:lift(loom.lift_of(frames))]
   }
 
   if input.peek() is some('0'..='9') { return read_range(edit input) }
@@ -108,10 +108,7 @@ fn read_atom(edit input: Reader, names: Names) -> Sequence {
 fn read_range(edit input: Reader) -> Sequence {
   first = input.number("a frame", 1, max_count)
   last = if input.eat("..") { input.number("a frame", 1, max_count) } else { first }
-  List.filled_by(
-    (last - first).abs() + 1,
-    at => Item.frame(if first <= last { first + at } else { first - at }),
-  )
+  loom.frame_run(first, last).map(frame => Item.frame(frame))
 }
 
 fn read_call(edit input: Reader, names: Names, function: Function) -> Sequence {
@@ -122,7 +119,7 @@ fn read_call(edit input: Reader, names: Names, function: Function) -> Sequence {
     :mirror => sequences.mirror(first)
     :pivot => sequences.pivot(first)
     :point => sequences.point(first)
-    :reverse => first.reversed()
+    :reverse => sequences.reverse(first)
     :interleave => {
       var parts: List<List<Item>> = [first]
       while input.eat(",") { parts.push(read(edit input, names)) }

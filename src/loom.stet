@@ -50,6 +50,27 @@ pub data Cloth {
   loom_waste: Centimeters,  // the part of each warp thread that can't be woven
 } where pieces.size > 0
 
+// The frames from `first` to `last`, which may run up or down.
+pub fn frame_run(first: Frame, last: Frame) -> List<Frame> {
+  claim result.size > 0 and result[0] == first and result[result.size - 1] == last
+  claim every at in 1..result.size { result[at] - result[at - 1] == (last - first).sign() }
+  claim result.all_distinct(frame => frame)
+
+  List.filled_by((last - first).abs() + 1, at => if first <= last {
+    first + at
+  } else {
+    first - at
+  })
+}
+
+// Puts frames in order, once each, so that two lifts of the same frames are equal.
+pub fn lift_of(frames: [Frame]) -> Lift {
+  claim every frame: Frame { result.has(frame) == frames.has(frame) }
+  claim every at in 1..result.size { result[at - 1] < result[at] }
+
+  Set.of(frames).keys().sorted()
+}
+
 // Pairs each warp yarn with its frame. The longer list sets the width, and the shorter repeats
 // across it. Returns none if its last repeat would be cut short, which is usually a miscount.
 pub fn thread_warp(yarns: [YarnId], frames: [Frame]) -> List<Thread>? {

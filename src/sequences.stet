@@ -18,6 +18,14 @@ pub fn repeat<T: Copy>(items: [T], times: Size) -> List<T> {
   fill(items, items.size * times)
 }
 
+// a b c becomes c b a.
+pub fn reverse<T: Copy>(items: [T]) -> List<T> {
+  claim result.size == items.size
+  claim every i in 0..items.size { identical(result[i], items[items.size - 1 - i]) }
+
+  items.reversed()
+}
+
 // a b c becomes a b c c b a.
 pub fn mirror<T: Copy>(items: [T]) -> List<T> {
   claim result.size == 2 * items.size

@@ -25,3 +25,7 @@ test "sizes have a common size only if they all go into the largest" {
   expect common_size([4, 6]) is none
   expect common_size([]) is none
 }
+
+test "reversing" {
+  expect reverse([1, 2, 3]) == [3, 2, 1] and reverse([1]) == [1]
+}
