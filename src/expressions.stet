@@ -60,22 +60,87 @@ pub fn read(edit input: Reader, names: Names) -> Sequence {
 // Reads one part of a sequence, with any repeats and offsets that follow it.
 fn read_term(edit input: Reader, names: Names) -> Sequence {
   start = input.position()
-  var items = read_atom(edit input, names)
+  atom = read_atom(edit input, names)
+  read_suffixes(edit input, start, atom)
+}
+
+// What a row of repeats and offsets comes to. `@4*2@-1*3` is 6 repeats, at an offset of 3.
+spec data Suffixes { repeats: Int, offset: Int }
+
+spec fn suffixes_at(text: [u8], is_in_brackets: Bool) -> Suffixes {
+  decreases text.size
+
+  if not (text.starts_with("*") or text.starts_with("@")) {
+    return Suffixes { repeats: 1, offset: 0 }
+  }
+
+  after_sign = reader.after_blanks(text[1..], is_in_brackets)
+  written = reader.numeral(after_sign)
+  number = parsed_int(written) else 0
+  later =
+    suffixes_at(reader.after_blanks(after_sign[written.size..], is_in_brackets), is_in_brackets)
+  if text.starts_with("*") {
+    Suffixes { ..later, repeats: number * later.repeats }
+  } else {
+    Suffixes { ..later, offset: number + later.offset }
+  }
+}
+
+// Whether `after` is `before`, but for starting that many passes further into its pattern.
+spec fn is_moved(before: Item, after: Item, passes: Int) -> Bool {
+  if before is :piece(piece) {
+    after is :piece(moved) and moved.strip == piece.strip and moved.offset == piece.offset + passes
+  } else {
+    after == before and passes == 0
+  }
+}
+
+fn read_suffixes(edit input: Reader, start: Size, take atom: Sequence) -> Sequence {
+  // The atom is repeated as often as is written, and moved by just the offsets that are written.
+  spec written = suffixes_at((old input).ahead(), (old input).is_in_brackets())
+  claim if succeeds {
+    result.size == (old atom).size * written.repeats and every at, item in result {
+      is_moved((old atom)[at % (old atom).size], item, written.offset)
+    }
+  }
+
+  spec first = atom
+  spec var repeats = 1
+  spec var offset = 0
+  var items = atom
   loop {
+    invariant input.is_in_brackets() == (old input).is_in_brackets()
+    invariant written.repeats
+      == repeats * suffixes_at(input.ahead(), input.is_in_brackets()).repeats
+    invariant written.offset == offset + suffixes_at(input.ahead(), input.is_in_brackets()).offset
+    invariant items.size == first.size * repeats
+    invariant every at, item in items { is_moved(first[at % first.size], item, offset) }
+
     if input.eat("*") {
       times = input.number("a number of repeats", 1, max_count)
       _ = checked_size(input, start, i128(items.size) * times, "items")
+      proof whole_repeats(first.size, repeats, times)
       items = sequences.repeat(items, times)
+      spec repeats *= times
     } else if input.eat("@") {
       passes = input.number("an offset", -max_count, max_count)
       items = items.map(item => with_offset(input, start, item, passes))
+      spec offset += passes
     } else {
       return items
     }
   }
 }
 
+proof fn whole_repeats(size: Int, repeats: Int, times: Int) {
+  require size > 0, repeats > 0
+  claim every at in 0..size * repeats * times { at % (size * repeats) % size == at % size }
+}
+
 fn with_offset(input: Reader, start: Size, item: Item, passes: Offset) -> Item {
+  claim succeeds == (item is :piece(piece) and (piece.offset + passes).abs() <= max_count)
+  claim if succeeds { is_moved(item, result, passes) }
+
   :piece(piece) =
     item else fail input.error_at(start, "only a strip can have an offset, not {item.kind()}")
   offset = Offset.of(piece.offset + passes)

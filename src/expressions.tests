@@ -55,6 +55,9 @@ test "a lift is a set of frames, and mirroring doesn't look inside it" {
 
 test "offsets add up" {
   expect shown("(band band@4)@-1*2") == "band@-1 band@3 band@-1 band@3"
+  expect shown("band@4*2@-1 band @ 120") == "band@3 band@3 band@120"
+  expect shown("(band@2 // two in\n @3)") == "band@5"
+  expect shown("mirror(band band@1)@10") == "band@10 band@11 band@11 band@10"
 }
 
 test "mistakes are reported where they are" {
