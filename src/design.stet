@@ -22,6 +22,8 @@ pub fn parse(source: Str) -> Cloth {
 fn read_design(edit input: Reader) -> Cloth {
   var names = Map<Text, Sequence>(), yarns = List<Yarn>()
   loop {
+    invariant expressions.is_consistent(names)
+
     input.skip_blank_lines()
     start = input.position()
     if input.peek() is none {
@@ -59,6 +61,8 @@ fn read_design(edit input: Reader) -> Cloth {
 }
 
 fn read_new_name(edit input: Reader, names: Names) -> Text {
+  claim if succeeds { not names.has(result) }
+
   start = input.position()
   name = input.name() else fail input.expected("a name")
   if names.has(name) or Function.from_name(name) is not none {
@@ -93,6 +97,8 @@ fn read_key<K: Copy>(
 }
 
 fn read_strip(edit input: Reader, names: Names, name: Str, start: Size) -> Strip {
+  claim if succeeds { result.name == name }
+
   var warp = List<YarnId>(), threading = List<Frame>(), weft = List<YarnId>(), lifts = List<Lift>()
   var longest_span = default_longest_span, seen = Set<Text>()
   input.need("\{")
@@ -146,10 +152,14 @@ fn read_lifts(edit input: Reader, names: Names) -> List<Lift> {
 }
 
 fn read_cloth(edit input: Reader, names: Names, yarns: [Yarn], start: Size) -> Cloth {
+  proved require expressions.is_consistent(names)
+
   var pieces = List<Piece>(), length = Length.passes(1), threads_per_cm = 1, passes_per_cm = 1
   var take_up = default_take_up, loom_waste = default_loom_waste, seen = Set<Text>()
   input.need("\{")
   while read_key(edit input, edit seen, ClothKey.all, key => key.name) is some(key) {
+    invariant loom.has_unique_names(pieces)
+
     match key {
       :strips => pieces = read_pieces(edit input, names)
       :length => length = read_length(edit input)
@@ -177,21 +187,15 @@ fn read_cloth(edit input: Reader, names: Names, yarns: [Yarn], start: Size) -> C
     :passes(count) => count
   }
 
-  cloth = Cloth {
-    yarns,
-    pieces,
-    length: passes,
-    threads_per_cm,
-    passes_per_cm,
-    take_up,
-    loom_waste,
-  }
-
+  cloth = Cloth(yarns, pieces, passes, threads_per_cm, passes_per_cm, take_up, loom_waste)
   _ = expressions.checked_size(input, start, cloth.width(), "threads")
   cloth
 }
 
 fn read_pieces(edit input: Reader, names: Names) -> List<Piece> {
+  proved require expressions.is_consistent(names)
+  claim if succeeds { loom.has_unique_names(result) }
+
   expressions.read_as(edit input, names, "strips", item => if item is :piece(piece) {
     piece
   } else {

@@ -57,6 +57,7 @@ fn problem(before: Str, after: Str) -> Text {
 
 test "mistakes in names and statements" {
   expect problem("yarn cream", "yarn indigo") == "2: the name indigo is taken"
+  expect problem("cloth \{", "strip band \{") == "12: the name band is taken"
   expect problem("let plain", "let mirror") == "3: the name mirror is taken"
   expect problem("= 1 2", "= 1 plain") == "3: plain isn't defined above this line"
   expect problem("= 1 2", "= 1, 2") == "3: expected the end of the line, but found ','"

@@ -10,6 +10,23 @@ pub type Sequence = List<Item> where it.size > 0
 // What each name stands for. A yarn or a strip is a sequence of one item.
 pub type Names = Map<Text, Sequence>
 
+// Whether each strip among `items` is the one that its name stands for, which has no offset.
+pub spec fn are_defined(items: [Item], names: Names) -> Bool {
+  every item in items {
+    if item is :piece(piece) {
+      names.get(piece.strip.name) is some(named)
+        and named.size == 1
+        and named[0] is :piece(plain)
+        and plain.strip == piece.strip
+        and plain.offset == 0
+    }
+  }
+}
+
+pub spec fn is_consistent(names: Names) -> Bool {
+  every _, items in names { are_defined(items, names) }
+}
+
 pub type Function = mirror | pivot | point | reverse | interleave | fill
 
 fn Item.kind(self) -> Str {
@@ -45,6 +62,7 @@ pub fn read_frames(edit input: Reader, names: Names) -> List<Frame> {
 }
 
 pub fn read(edit input: Reader, names: Names) -> Sequence {
+  claim if succeeds and is_consistent(names) { are_defined(result, names) }
   max_depth 500  // This only keeps brackets from overflowing the stack.
 
   start = input.position()
@@ -59,6 +77,8 @@ pub fn read(edit input: Reader, names: Names) -> Sequence {
 
 // Reads one part of a sequence, with any repeats and offsets that follow it.
 fn read_term(edit input: Reader, names: Names) -> Sequence {
+  claim if succeeds and is_consistent(names) { are_defined(result, names) }
+
   start = input.position()
   atom = read_atom(edit input, names)
   read_suffixes(edit input, start, atom)
@@ -149,6 +169,8 @@ fn with_offset(input: Reader, start: Size, item: Item, passes: Offset) -> Item {
 }
 
 fn read_atom(edit input: Reader, names: Names) -> Sequence {
+  claim if succeeds and is_consistent(names) { are_defined(result, names) }
+
   start = input.position()
   if input.open("(") {
     items = read(edit input, names)
@@ -177,6 +199,8 @@ fn read_range(edit input: Reader) -> Sequence {
 }
 
 fn read_call(edit input: Reader, names: Names, function: Function) -> Sequence {
+  claim if succeeds and is_consistent(names) { are_defined(result, names) }
+
   if not input.open("(") { fail input.expected("'(' after {function.name}") }
   start = input.position()
   first = read(edit input, names)

@@ -40,15 +40,40 @@ pub data Strip {
 pub data Piece { strip: Frozen<Strip>, offset: Offset }
 
 // `pieces` are sewn side by side, from the left, and each is `length` passes long.
-pub data Cloth {
-  yarns: List<Yarn>,
-  pieces: List<Piece>,
+pub type Cloth {
+  pub yarns: List<Yarn>,
+  pub readonly pieces: List<Piece>,
+  pub length: Count,
+  pub threads_per_cm: Count,
+  pub passes_per_cm: Count,
+  pub take_up: Percent,         // the extra yarn that's used in bending over and under
+  pub loom_waste: Centimeters,  // the part of each warp thread that can't be woven
+} where pieces.size > 0
+  claim has_unique_names(@pieces)
+
+// Whether pieces of the same name are always cut from the same strip. The loom waste, the
+// instructions and the close-ups all tell strips apart by name.
+pub spec fn has_unique_names(pieces: [Piece]) -> Bool {
+  every piece in pieces {
+    every other in pieces {
+      if piece.strip.name == other.strip.name { piece.strip == other.strip }
+    }
+  }
+}
+
+pub fn Cloth.new(
+  take yarns: List<Yarn>,
+  take pieces: List<Piece>,
   length: Count,
   threads_per_cm: Count,
   passes_per_cm: Count,
-  take_up: Percent,         // the extra yarn that's used in bending over and under
-  loom_waste: Centimeters,  // the part of each warp thread that can't be woven
-} where pieces.size > 0
+  take_up: Percent,
+  loom_waste: Centimeters,
+) -> Cloth {
+  proved require has_unique_names(pieces)
+
+  Cloth { yarns, pieces, length, threads_per_cm, passes_per_cm, take_up, loom_waste }
+}
 
 // The frames from `first` to `last`, which may run up or down.
 pub fn frame_run(first: Frame, last: Frame) -> List<Frame> {
@@ -118,9 +143,9 @@ pub fn Cloth.width(self) -> Size {
   @pieces.sum(piece => piece.strip.threads.size)
 }
 
-// The strips that the pieces are cut from, once each. No two strips of a design share a name.
+// The strips that the pieces are cut from, once each.
 pub fn Cloth.strips(self) -> List<Frozen<Strip>> {
-  claim every piece in @pieces { result.any(strip => strip.name == piece.strip.name) }
+  claim every piece in @pieces { result.has(piece.strip) }
   claim every strip in result { @pieces.any(piece => piece.strip == strip) }
   claim every i in 0..result.size {
     every j in 0..i { result[i].name != result[j].name }

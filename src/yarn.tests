@@ -40,6 +40,8 @@ test "totals that were worked out by hand" {
 }
 
 test "lengths are rounded up" {
-  cloth = Cloth { ..sample(), take_up: 21, loom_waste: 0 }
+  var cloth = sample()
+  cloth.take_up = 21
+  cloth.loom_waste = 0
   expect need(cloth, 0) == Need { threads: 12, passes: 15, warp_cm: 12 * 5, weft_cm: 37 }
 }
