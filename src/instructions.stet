@@ -25,13 +25,11 @@ pub fn write(cloth: Cloth) -> Text {
 }
 
 fn strip_section(cloth: Cloth, strip: Frozen<Strip>) -> Text {
-  var counts = Map<loom.Offset, Int>()
-  for piece in cloth.pieces {
-    if piece.strip.name == strip.name { counts.increment(piece.offset) }
-  }
+  proved require cloth.pieces.any(piece => piece.strip == strip)
 
+  counts = count_by_offset(cloth, strip)
   pieces = counts.values().sum()
-  warp_length = wording.meters(pieces * yarn.piece_warp_cm(cloth) + cloth.loom_waste)
+  warp_length = wording.meters(yarn.warp_to_wind(cloth, strip))
   width = wording.centimeters(strip.threads.size, cloth.threads_per_cm)
   colors = strip.threads.map(thread => thread.yarn)
   frames = strip.threads.map(thread => thread.frame)
@@ -49,6 +47,25 @@ fn strip_section(cloth: Cloth, strip: Frozen<Strip>) -> Text {
   }
 
   section
+}
+
+// How many pieces of a strip to weave at each offset.
+fn count_by_offset(cloth: Cloth, strip: Frozen<Strip>) -> Map<loom.Offset, Int> {
+  proved require cloth.pieces.any(piece => piece.strip == strip)
+  claim every offset: loom.Offset {
+    (result.get(offset) else 0)
+      == cloth.pieces.count(piece => piece.strip == strip and piece.offset == offset)
+  }
+
+  claim every _, count in result { count > 0 }
+  claim result.values().sum() == cloth.pieces.count(piece => piece.strip == strip)
+
+  var counts = Map<loom.Offset, Int>()
+  for piece in cloth.pieces {
+    if piece.strip.name == strip.name { counts.increment(piece.offset) }
+  }
+
+  counts
 }
 
 fn piece_section(cloth: Cloth, piece: Piece, count: Int) -> Text {

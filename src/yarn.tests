@@ -39,6 +39,11 @@ test "totals that were worked out by hand" {
   expect need(sample(), 2) == Need { threads: 0, passes: 0, warp_cm: 0, weft_cm: 0 }
 }
 
+test "a warp is wound for all its pieces, with one loom waste" {
+  cloth = sample()
+  expect cloth.strips().map(strip => warp_to_wind(cloth, strip)) == [2 * 4 + 30, 4 + 30]
+}
+
 test "lengths are rounded up" {
   var cloth = sample()
   cloth.take_up = 21
