@@ -16,7 +16,7 @@ from fractions import Fraction
 from pathlib import Path
 from types import SimpleNamespace
 
-YARNS = {"red": "c81e28", "blue": "1428a0", "fùnfun": "f0f0e6"}
+YARNS = {"red": "c81e28", "blue": "1428a0", "fùnfun": "f0f0e6", "gold": "e3aa2e"}
 PINK, CELL = "ff1fb4", 12
 
 
@@ -24,15 +24,14 @@ def cycled(items, size):
     return list(itertools.islice(itertools.cycle(items), size))
 
 
-def sequence(atom, depth):
+def sequence(atom, depth, suffix=lambda text, items: (text, items)):
     """Returns the text of a random sequence, and what it expands to."""
     if depth == 0:
-        text, item = atom()
-        return text, [item]
-    a, xs = sequence(atom, depth - 1)
-    b, ys = sequence(atom, random.randrange(depth))
+        return suffix(*atom())
+    a, xs = sequence(atom, depth - 1, suffix)
+    b, ys = sequence(atom, random.randrange(depth), suffix)
     n = random.randint(1, 4)
-    return random.choice([
+    return suffix(*random.choice([
         (f"{a} {b}", xs + ys),
         (f"{b} {a}", ys + xs),
         (f"({a})*{n} {b}", xs * n + ys),
@@ -42,21 +41,36 @@ def sequence(atom, depth):
         (f"reverse({a} {b})", (xs + ys)[::-1]),
         (f"interleave(({a})*2, fill({b}, 2))",
          [item for pair in zip(xs * 2, itertools.cycle(cycled(ys, 2))) for item in pair]),
-    ])
+    ]))
+
+
+def with_offsets(text, pieces):
+    """Follows some strips with up to three offsets and repeats."""
+    count = random.choice([0, 0, 1, 1, 3])
+    if count and " " in text:
+        text = f"({text})"
+    for by in random.choices([0, 1, -5, 17, 1000, None], k=count):
+        text += "*2" if by is None else f"@{by}"
+        pieces = pieces * 2 if by is None else [(name, offset + by) for name, offset in pieces]
+    return text, pieces
 
 
 def random_strip(name):
     def yarn():
-        return (random.choice(list(YARNS)),) * 2
+        color = random.choice(list(YARNS))
+        return color, [color]
 
     def frame():
-        number = random.randint(1, 4)
-        return str(number), number
+        first, last = random.choice(frames), random.choice(frames)
+        if random.randrange(4):
+            return str(first), [first]
+        return f"{first}..{last}", [*range(first, last), *range(first, last, -1), last]
 
     def lift():
-        frames = random.sample(sorted(set(threading)), random.randint(0, len(set(threading))))
-        return f"[{' '.join(map(str, frames))}]", frozenset(frames)
+        lifted = random.sample(sorted(set(threading)), random.randint(0, len(set(threading))))
+        return f"[{' '.join(map(str, lifted))}]", [frozenset(lifted)]
 
+    frames = random.choice([range(1, 5), range(8, 12)])
     threading_text, threading = sequence(frame, random.randint(1, 3))
     warp_text, warp = sequence(yarn, 2)
     weft_text, weft = sequence(yarn, 2)
@@ -218,19 +232,20 @@ def check(seed):
     strips = {name: random_strip(name) for name in "ab"}
 
     def piece():
-        name, offset = random.choice("ab"), random.choice([0, 0, 1, -5, 1000])
-        return f"{name}@{offset}", (name, offset)
+        name = random.choice("ab")
+        return name, [(name, 0)]
 
-    layout, pieces = sequence(piece, random.randint(0, 2))
+    layout, pieces = sequence(piece, random.randint(0, 2), with_offsets)
     length, zoom = random.randint(1, 120), random.randint(1, 2)
     across, along = random.randint(2, 5), random.randint(2, 5)
     take_up, waste = random.randint(0, 30), random.randint(0, 60)
+    written_length = f"{length // along} cm" if length % along == 0 else f"{length} passes"
     Path("design").write_text(
         "".join(f"yarn {name} = #{color}\n" for name, color in YARNS.items())
         + "".join(strip.text for strip in strips.values())
         + f"""cloth {{
           strips = {layout}
-          length = {length} passes
+          length = {written_length}
           threads_per_cm = {across}
           passes_per_cm = {along}
           take_up = {take_up}%
