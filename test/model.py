@@ -227,6 +227,16 @@ def read_close_up(path, threads):
                               (False, False, True): "dot", (False, False, False): None}[marks]
 
 
+def figures(text, before):
+    """The numbers that follow some words on a line, in their last digit's units, or none if it's missing."""
+    line = re.search(rf"^ *{before}(.*)", text, re.M)
+    return line and list(map(int, re.findall(r"\d+", re.sub("[,.]", "", line[1]))))
+
+
+def millimeters(count, per_cm):
+    return math.floor(Fraction(10 * count, per_cm) + Fraction(1, 2))
+
+
 def check(seed):
     random.seed(seed)
     strips = {name: random_strip(name) for name in "ab"}
@@ -265,26 +275,47 @@ def check(seed):
     assert read_png("out/cloth.png") == [
         rows[y * along // scale] for y in range(math.ceil(length * scale / along))]
 
-    followed, wound = follow_instructions(Path("out/instructions.txt").read_text("utf-8"))
+    width = len(cloth[0])
+    assert [figures(line, "") for line in summary.splitlines()[1:4]] == [
+        [len(pieces)], [millimeters(width, across), width], [millimeters(length, along), length]]
+
+    sheet = Path("out/instructions.txt").read_text("utf-8")
+    assert sheet.startswith(summary)
+    followed, wound = follow_instructions(sheet)
     assert followed == cloth
+    for section in sheet.split("\nSTRIP ")[1:]:
+        name = section.split()[0]
+        assert figures(section, "Wind")[2] == sum(name == each for each, _ in pieces)
+        assert figures(section, "Set") == [across, millimeters(len(strips[name].warp), across)]
+        assert figures(section, "Beat") == [along]
+        assert set(re.findall(r"pieces? of (\d+)", section)) == {str(length)}
 
     used = [strips[name] for name in {name for name, _ in pieces}]
     assert set(os.listdir("out")) == {"cloth.png", "instructions.txt", *(f"strip-{s.name}.png" for s in used)}
     for strip in used:
         assert list(read_close_up(f"out/strip-{strip.name}.png", len(strip.warp))) == list(close_up(strip))
 
-    stretch = Fraction(100 + take_up, 100)
+    assert figures(summary, "YARN") == [take_up, waste]
+    stretch, needs = Fraction(100 + take_up, 100), []
     for yarn in YARNS:
         threads = sum(strip.warp.count(yarn) for strip, _ in laid)
         widths = [len(strip.warp) for strip, passes in laid for weft, _ in passes if weft == yarn]
         warp = threads * math.ceil(length * stretch / along) + waste * sum(s.warp.count(yarn) for s in used)
         weft = math.ceil(sum(widths) * stretch / across)
-        line = re.search(rf"^  {yarn} .*", summary, re.M)
-        told = re.findall(r"\d+", re.sub("[,.]", "", line[0])) if line else [0] * 5
-        assert list(map(int, told)) == [threads, len(widths), warp, weft, warp + weft]
+        needs.append([threads, len(widths), warp, weft, warp + weft])
+        assert figures(summary, f"{yarn} ") == (needs[-1] if threads or widths else None)
         assert wound[yarn] == warp
+    assert figures(summary, "all yarns") == list(map(sum, zip(*needs)))
 
     assert sorted(warned_spans(summary)) == sorted(span for strip in used for span in loose_spans(strip))
+    for strip in used:
+        assert figures(summary, f"{strip.name}: none") == (None if any(loose_spans(strip)) else [strip.limit])
+    for name, kind, line in re.findall(r"warning: (\w+): the (\w+) .* for (.*)", summary):
+        size, repeat = int(line.split()[0]), len(strips[name].lifts)
+        ranges = [(int(first), int(last)) for first, last in re.findall(r"(\d+)-(\d+)", line)]
+        assert all(last - first + 1 == size for first, last in ranges)
+        crosses = kind == "warp" and any(last > repeat for _, last in ranges)
+        assert re.findall(r"join after pass (\d+)", line) == ([str(repeat)] if crosses else [])
 
 
 for seed in range(200):
