@@ -68,7 +68,10 @@ test "mistakes in names and statements" {
 }
 
 test "mistakes in a strip" {
-  expect problem("weft = cream", "") == "5: band has no weft"
+  key = each("warp", "threading", "weft", "lifts")
+  expect problem("{key} =", "//") == "5: band has no {key}"
+  expect problem("plain [1 2]", "1 cream") == "9: expected lifts, but item 2 is a yarn"
+  expect problem("weft = cream", "weft = [1]") == "8: expected yarns, but item 1 is a lift"
   expect problem("weft =", "warp =") == "8: warp is set twice"
   expect problem("weft =", "woof =")
     == "8: expected warp, threading, weft, lifts, longest_span or '}'"
@@ -79,11 +82,23 @@ test "mistakes in a strip" {
 }
 
 test "mistakes in the cloth" {
-  expect problem("length = 2 cm", "") == "12: the cloth has no length"
+  key = each("strips", "length", "threads_per_cm", "passes_per_cm")
+  expect problem("{key} =", "//") == "12: the cloth has no {key}"
+  expect problem("  length", "take_up = 100%\nlength") == "none"
+  expect problem("  length", "take_up = 101%\nlength") == "14: a percentage has to be from 0 to 100"
   expect problem("2 cm", "2.5 cm") == "14: expected cm or passes, but found '.'"
   expect problem("2 cm", "2000000000 cm")
     == "12: this comes to 10000000000 passes, and a picture can only show 2147483647"
   expect problem("band@-3", "cream") == "13: expected strips, but item 2 is a yarn"
+}
+
+test "a cloth that's too wide for a picture is refused" {
+  expect parse(
+    sample.replace("= plain\n", "= plain*32768\n").replace("band@-3", "band*32767")
+  ) fails ParseError {
+    message: "this comes to 2147483648 threads, and a picture can only show 2147483647",
+    ..,
+  }
 }
 
 test "a damaged design is read or refused, and never crashes" (position: u16, new_char: Char?) {

@@ -83,14 +83,26 @@ test "a mistake in the design exits with 1, and other trouble with 2" with scena
   })
 }
 
-test "the design is never overwritten" with scenarios {
+test "the design is never overwritten, and then nothing is saved" with scenarios {
+  outputs = ["cloth.png", "strip-check.png", "instructions.txt"]
+  design_name = outputs[each(0..3)]
   with_designs(() => {
-    write_file("instructions.txt", check)
-    expect run_command("instructions.txt .") == CommandResult {
+    write_file(design_name, check)
+    expect run_command("{design_name} .") == CommandResult {
       exit_code: 2,
       stderr: "weave: the design would be overwritten, so choose another folder\n",
     }
 
-    expect read_file("instructions.txt") == check
+    expect read_file(design_name) == check
+    expect outputs.all(name => name == design_name or read_file_bytes(name) is none)
+  })
+}
+
+test "a file that can't be saved is reported" with scenarios {
+  name = each("cloth.png", "strip-check.png", "instructions.txt")
+  with_designs(() => {
+    write_file("out/{name}/in-the-way", "")
+    expect run_command("check.weave out")
+      == CommandResult { exit_code: 2, stderr: "weave: can't save out/{name}: it's a folder\n" }
   })
 }

@@ -29,6 +29,10 @@ test "a small sample is enlarged" {
   expect size_of(draw(design.parse(source), none)) == (572, 1073)
 }
 
+test "a large cloth has two pixels to a crossing's shorter side" {
+  expect size_of(draw(design.parse(source.replace("5 passes", "2000 passes")), none)) == (8, 6000)
+}
+
 test "a row of pixels shows the yarns on top" {
   cloth = design.parse(source)
   (red, blue) = (cloth.yarns[0].color, cloth.yarns[1].color)
