@@ -237,7 +237,7 @@ def millimeters(count, per_cm):
     return math.floor(Fraction(10 * count, per_cm) + Fraction(1, 2))
 
 
-def check(seed):
+def check(seed, lengths=range(1, 121)):
     random.seed(seed)
     strips = {name: random_strip(name) for name in "ab"}
 
@@ -246,7 +246,7 @@ def check(seed):
         return name, [(name, 0)]
 
     layout, pieces = sequence(piece, random.randint(0, 2), with_offsets)
-    length, zoom = random.randint(1, 120), random.randint(1, 2)
+    length, zoom = random.choice(lengths), random.randint(1, 2)
     across, along = random.randint(2, 5), random.randint(2, 5)
     take_up, waste = random.randint(0, 30), random.randint(0, 60)
     written_length = f"{length // along} cm" if length % along == 0 else f"{length} passes"
@@ -281,6 +281,7 @@ def check(seed):
 
     sheet = Path("out/instructions.txt").read_text("utf-8")
     assert sheet.startswith(summary)
+    sheet = re.sub(r"(?<=\d),(?=\d)", "", sheet)
     followed, wound = follow_instructions(sheet)
     assert followed == cloth
     for section in sheet.split("\nSTRIP ")[1:]:
@@ -324,3 +325,7 @@ for seed in range(200):
     except Exception:
         print(f"seed {seed} failed:\n{Path('design').read_text('utf-8')}")
         raise
+
+# A long cloth has kilometers of yarn, and a picture that takes several of PNG's data chunks.
+check(5, lengths=[30_011])
+assert os.path.getsize("out/cloth.png") > 2 << 20
