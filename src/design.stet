@@ -158,8 +158,6 @@ fn read_cloth(edit input: Reader, names: Names, yarns: [Yarn], start: Size) -> C
   var take_up = default_take_up, loom_waste = default_loom_waste, seen = Set<Text>()
   input.need("\{")
   while read_key(edit input, edit seen, ClothKey.all, key => key.name) is some(key) {
-    invariant loom.has_unique_names(pieces)
-
     match key {
       :strips => pieces = read_pieces(edit input, names)
       :length => length = read_length(edit input)

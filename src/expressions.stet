@@ -129,7 +129,6 @@ fn read_suffixes(edit input: Reader, start: Size, take atom: Sequence) -> Sequen
   spec var offset = 0
   var items = atom
   loop {
-    invariant input.is_in_brackets() == (old input).is_in_brackets()
     invariant written.repeats
       == repeats * suffixes_at(input.ahead(), input.is_in_brackets()).repeats
     invariant written.offset == offset + suffixes_at(input.ahead(), input.is_in_brackets()).offset

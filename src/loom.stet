@@ -170,6 +170,7 @@ pub fn Cloth.row(self, row: Size) -> List<YarnId> {
 
   var yarns = List<YarnId>()
   for done, piece in @pieces {
+    // Each piece begins where those before it end.
     invariant yarns.size == width_of(@pieces[..done])
 
     pass = piece.pass(row)

@@ -42,8 +42,6 @@ pub fn between_edges(line: [Bool], limit: Count) -> List<Span> {
 
   var spans = List<Span>()
   for start, is_lifted in line {
-    invariant is_in_order(spans) and every span in spans { span.start < start }
-
     if start > 0 and line[start - 1] == is_lifted { continue }
     length = length_to_edge(line, start)
     if length > limit or length == line.size { spans.push(Span { start, length, is_lifted }) }
@@ -111,8 +109,6 @@ pub fn around_repeat(line: [Bool], limit: Count) -> List<Span> {
 
   var spans = List<Span>()
   for start, is_lifted in line {
-    invariant is_in_order(spans) and every span in spans { span.start < start }
-
     if line[(start - 1).floor_mod(line.size)] == is_lifted { continue }
     length = looped_length(line, start)
     if length > limit { spans.push(Span { start, length, is_lifted }) }
@@ -155,7 +151,6 @@ pub proof fn is_found_between_edges(line: [Bool], limit: Count, from: Int, lengt
     is_found_between_edges(line, limit, from - 1, length + 1)
   } else {
     prove is_span(line, from, length_to_edge(line, from))
-    prove length <= length_to_edge(line, from)
   }
 }
 
@@ -216,7 +211,6 @@ pub proof fn comes_round(line: [Bool], limit: Count, span: Span, position: Int) 
   }
 
   repeats_alike(line, position - span.start, span.start)
-  prove looped(line, position) == looped(line, span.start + at)
   prove looped(line, span.start + line.size - 1) == looped(line, span.start - 1)
 }
 

@@ -75,7 +75,6 @@ pub fn find(strip: Strip) -> List<Warning> {
   var warnings = List<Warning>()
   for done, place in places(strip) {
     invariant every warning in warnings { places(strip)[..done].has(warning.place) }
-    invariant warnings.all_distinct(warning => warning.place)
 
     found = loose_spans(strip, place)
     if not found.is_empty() { warnings.push(Warning { place, spans: found }) }
