@@ -7,6 +7,8 @@
   span of more than 5 threads or passes is warned of.
 - **Is an offset woven in, or trimmed off?** We take it that the weaver starts that piece part of the
   way into its pattern, so an offset wastes no yarn and all pieces are equally long.
+- **May two strips' names differ only in their capitals?** Today `Band` and `band` are two strips. On
+  a disk that ignores capitals, as a Mac's usually does, one's close-up would replace the other's.
 
 ## Rules that must always hold
 1. The color at every crossing is that of the thread on top: the warp thread if its frame is lifted
@@ -14,10 +16,11 @@
 2. Every piece lies where I put it in the cloth, whole, and moved by just the offset that I gave.
 3. Repeating, mirroring and interleaving never lose, add or misplace a thread.
 4. The thread counts are exactly those of the expanded pattern, and I'm never told to buy less yarn
-   than the cloth takes.
+   than the cloth takes. Each warp is wound long enough for its pieces, and agrees with the totals.
 5. Every overlong span is warned of, on the face or the back, even where it crosses the join between
-   repeats. No span is warned of that isn't in the pattern.
+   repeats. No span is warned of that isn't in the pattern, on the wrong side, or twice.
 6. A weaver who follows the instructions makes the cloth in the picture.
+7. No two strips of a cloth share a name, and each close-up shows the strip that it's named for.
 
 ## Other rules
 - Warp spans are found as though the lifts repeated forever. So a cloth that's shorter than two
