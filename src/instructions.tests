@@ -66,3 +66,32 @@ test "a long repeat goes on over several lines" {
   expect table("threads", "frames", frames, 3, frame_line).lines()[1..]
     == ["    1-15         3  1 2 3", "                    4 5"]
 }
+
+const letter = """
+  yarn light = #ffffff
+  yarn dark = #000000
+  strip letter \{
+    warp = light
+    threading = 1..3
+    weft = dark
+    lifts = [] [2 3] [3] [2 3]
+  }
+  cloth \{
+    strips = letter
+    length = 4 passes
+    threads_per_cm = 1
+    passes_per_cm = 1
+  }
+  """
+
+test "a letter isn't woven as its mirror image" {
+  cloth = design.parse(letter)
+  drawn = List.filled_by(4, row => cloth.row(row).map(yarn => [".", "#"][yarn]))
+  expect drawn.map(row => row.join("")) == ["###", "#..", "##.", "#.."]
+
+  // The cloth grows away from the weaver, so she sees its first pass at the bottom.
+  counts_from_right = write(cloth).contains("from your right")
+  at_loom = drawn.reversed().map(row => if counts_from_right { row.reversed() } else { row })
+  turned_round = at_loom.reversed().map(row => row.reversed())
+  expect turned_round == drawn
+}
