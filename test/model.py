@@ -97,6 +97,10 @@ def sew(pieces):
     return [sum(rows, []) for rows in zip(*pieces)]
 
 
+def turned_round(cloth):
+    return [row[::-1] for row in cloth[::-1]]
+
+
 def read_png(path):
     data, at, chunks = Path(path).read_bytes(), 8, {}
     assert data[:8] == b"\x89PNG\r\n\x1a\n"
@@ -131,7 +135,11 @@ def read_table(text, read_line):
 
 
 def follow_instructions(sheet):
-    """Returns the cloth that they make, and how many centimeters of each yarn they wind."""
+    """Returns the cloth that they make, and how many centimeters of each yarn they wind.
+
+    A cloth is listed as it's seen, from the far end and from the left. It can be turned round, but
+    never mirrored.
+    """
     def colors(line):
         return [name for count, name in re.findall(r"(\d+) (\w+)", line) for _ in range(int(count))]
 
@@ -140,6 +148,7 @@ def follow_instructions(sheet):
                 for run in line.split(", ") for lift in re.findall(r"\[(.*?)\]", run)]
 
     weaving, sewing = sheet.split("\nSEWING\n")
+    hand = re.search(r"[Tt]hreads [\w ]*from (?:the|your) (left|right)", weaving)[1]
     woven, wound = {}, dict.fromkeys(YARNS, 0)
     for section in weaving.split("\nSTRIP ")[1:]:
         head, warp_table, threading_table, *pieces = section.split("\n\n")
@@ -149,15 +158,19 @@ def follow_instructions(sheet):
         assert int(count) == len(warp) == len(threading)
         for color in warp:
             wound[color] += Fraction(length) * 100
+        if hand == "right":
+            warp, threading = warp[::-1], threading[::-1]
         for piece in pieces:
             table = read_table(piece, passes)
             copies, mark = re.search(r"Weave (\d+) .* marked (.*)\.", piece).groups()
             times, extra = re.search(r"table (\d+) times?(?:.* pass (\d+))?", piece).groups()
             rows = weave(warp, threading, table * int(times) + table[:int(extra or 0)])
-            woven[mark] = [rows] * int(copies)
-    cloth = sew([woven[mark].pop() for mark in re.findall(r"\d+\. (.*)", sewing)])
-    assert not any(woven.values())
-    return cloth, wound
+            woven[mark] = [rows[::-1]] * int(copies)  # The first pass is nearest the weaver.
+    laid = [woven[mark].pop() for mark in re.findall(r"\d+\. (.*)", sewing)]
+    assert not any(woven.values()) and "from the left" in sewing
+    if re.search("starts .*away from you", sewing):
+        laid = map(turned_round, laid)
+    return sew(laid), wound
 
 
 def runs(line):
@@ -283,7 +296,7 @@ def check(seed, lengths=range(1, 121)):
     assert sheet.startswith(summary)
     sheet = re.sub(r"(?<=\d),(?=\d)", "", sheet)
     followed, wound = follow_instructions(sheet)
-    assert followed == cloth
+    assert cloth in (followed, turned_round(followed))
     for section in sheet.split("\nSTRIP ")[1:]:
         name = section.split()[0]
         assert figures(section, "Wind")[2] == sum(name == each for each, _ in pieces)
