@@ -19,7 +19,7 @@
    than the cloth takes. Each warp is wound long enough for its pieces, and agrees with the totals.
 5. Every overlong span is warned of, on the face or the back, even where it crosses the join between
    repeats. No span is warned of that isn't in the pattern, on the wrong side, or twice.
-6. A weaver who follows the instructions makes the cloth in the picture.
+6. A weaver who follows the instructions makes the cloth in the picture, and not its mirror image.
 7. No two strips of a cloth share a name, and each close-up shows the strip that it's named for.
 
 ## Other rules

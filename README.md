@@ -18,6 +18,9 @@ It prints the cloth's size, yarn and loose spans, and saves these in the folder 
 | strip-NAME.png | A close-up of each strip. Loose spans are pink: solid on the face, dotted on the back. |
 | instructions.txt | What was printed, and then how to wind, thread, weave and sew each strip. |
 
+The pictures have thread 1 on the left and pass 1 at the top. A weaver sees the cloth turned round,
+with pass 1 nearest her, so the instructions have her count threads from her right.
+
 It exits with 0 even if there are warnings, with 1 for a mistake in the design or a picture that's
 too large for a PNG, and with 2 for a wrong command line or a file that can't be read or saved.
 
@@ -28,7 +31,7 @@ too large for a PNG, and with 2 for a wrong command line or a file that can't be
     let twill = [1 2] [2 3] [3 4] [1 4]   // a sequence to use again
 
     strip zigzag {
-      warp = mirror(gold*2 indigo*22)     // each thread's color, from the left
+      warp = mirror(gold*2 indigo*22)     // each thread's color, from the picture's left
       threading = point(1..4)             // the frame that lifts each thread
       weft = gold*24 indigo*24            // each pass's color
       lifts = twill                       // the frames that rise on each pass

@@ -11,9 +11,11 @@ const items_per_row = 32
 const threads_per_line = 16
 const passes_per_line = 8
 
+// The cloth grows away from the weaver, so counting from her left would mirror the pictures.
 const heading = """
   WEAVING
-    Threads are counted from the left with the face up, and passes from the start of a piece.
+    Weave with the face up. Count threads from your right at the loom, and passes from the start of
+    a piece. The pictures show it turned round, with thread 1 on the left and pass 1 at the top.
     Numbers in brackets are the frames to lift for one pass. Keep to a weft until another is named.
     If a row of a table goes on over several lines, do all of them each time.
 
@@ -124,8 +126,7 @@ fn pass_line(cloth: Cloth, passes: [Pass]) -> Text {
 }
 
 fn sewing_section(cloth: Cloth) -> Text {
-  var section =
-    "SEWING\n  Lay the pieces face up with their starts level, and join them from the left:\n"
+  var section = "SEWING\n  Lay the pieces face up, their starts level and away from you. Join them from the left:\n"
   for at, piece in cloth.pieces { section.add("    {at + 1}. {mark(piece)}\n") }
   section
 }

@@ -47,7 +47,7 @@ test "the whole sheet" {
         10          1  red [1 3]
 
     SEWING
-      Lay the pieces face up with their starts level, and join them from the left:
+      Lay the pieces face up, their starts level and away from you. Join them from the left:
         1. band
         2. band@-3
         3. band

@@ -26,8 +26,8 @@ pub data Thread { yarn: YarnId, frame: Frame }
 // One trip of the weft across a strip.
 pub data Pass { yarn: YarnId, lift: Lift }
 
-// The design of a strip. `threads` lists its whole width, from the left. `weft` and `lifts` each
-// repeat along it for as long as it's woven.
+// The design of a strip. `threads` lists its whole width, from the picture's left. `weft` and
+// `lifts` each repeat along it for as long as it's woven.
 pub data Strip {
   name: Text,
   threads: List<Thread>,
