@@ -1,5 +1,7 @@
 // These tests run the real main on a simulated machine.
-import server/scenarios { CommandResult, read_file, read_file_bytes, run_command, write_file }
+import server/scenarios {
+  CommandResult, main_host, read_file, read_file_bytes, run_command, write_file,
+}
 
 const check = """
   yarn indigo = #1d2b5c
@@ -104,5 +106,30 @@ test "a file that can't be saved is reported" with scenarios {
     write_file("out/{name}/in-the-way", "")
     expect run_command("check.weave out")
       == CommandResult { exit_code: 2, stderr: "weave: can't save out/{name}: it's a folder\n" }
+  })
+}
+
+// A cloth with a strip of each name. No two are equally wide, so their close-ups all differ.
+fn design_with_strips(names: [Str]) -> Text {
+  var source = "yarn red = #ff0000\n"
+  for at, name in names {
+    source.add("strip {name} \{\nwarp = red*{at + 1}\nthreading = 1\nweft = red\nlifts = 1\n}\n")
+  }
+
+  source
+    + "cloth \{\nstrips = {names.join(" ")}\n"
+    + "length = 1 cm\nthreads_per_cm = 1\npasses_per_cm = 1\n}\n"
+}
+
+// How many threads wide the strip in a close-up is.
+fn threads_in(file_name: Str) -> Int? { Int(try read_file_bytes("out/{file_name}")?.be32(16)) / 12 }
+
+test "Band and band each keep their close-up on a disk that ignores capitals" with scenarios {
+  with_designs(() => {
+    main_host().edit_disk(disk => { disk.ignores_case = true })
+    write_file("two.weave", design_with_strips(["Band", "band"]))
+    expect run_command("two.weave out").exit_code == 0
+    expect threads_in("strip-Band.png") == 1
+    expect threads_in("strip-band-2.png") == 2
   })
 }
