@@ -2,6 +2,7 @@
 import cli
 import io
 import system
+import unicode
 import ./close_up
 import ./design
 import ./instructions
@@ -39,6 +40,9 @@ fn pictures(cloth: loom.Cloth, zoom: loom.Count?) -> List<Output> {
           and result[1 + at].1 == close_up.draw(strip, cloth.yarns)
       }
   }
+
+  // No picture replaces another, even on a disk that ignores capitals.
+  claim if succeeds { result.all_distinct(file => unicode.name_key(file.0)) }
 
   var files: List<Output> = [("cloth.png", picture.draw(cloth, zoom))]
   for strip in cloth.strips() {
