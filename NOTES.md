@@ -7,8 +7,6 @@
   span of more than 5 threads or passes is warned of.
 - **Is an offset woven in, or trimmed off?** We take it that the weaver starts that piece part of the
   way into its pattern, so an offset wastes no yarn and all pieces are equally long.
-- **May two strips' names differ only in their capitals?** Today `Band` and `band` are two strips. On
-  a disk that ignores capitals, as a Mac's usually does, one's close-up would replace the other's.
 
 ## Rules that must always hold
 1. The color at every crossing is that of the thread on top: the warp thread if its frame is lifted
@@ -33,6 +31,8 @@
 - All the pieces of one strip are woven end to end on one warp, so its loom waste is counted once.
   Nothing is allowed for seams, hems or shrinking.
 - All the strips of a cloth have the same threads and passes to the centimeter.
+- `Band` and `band` are two strips. Some disks ignore capitals, so the close-up of whichever comes
+  later in the cloth is numbered, as in strip-band-2.png, on every disk.
 - A close-up has square crossings, and shows the strip with no offset.
 - Without `--zoom`, a crossing's shorter side is 2 pixels, or more in a small sample.
 - No number, sequence or side of a picture can be over 2,147,483,647, which is the most that PNG

@@ -78,7 +78,7 @@ that finish, so they don't rule out a design that's too large for memory.
 | About | Proved | Only tested |
 |-|-|-|
 | Crossings | Each shows the warp thread if its frame is lifted, and otherwise the weft, with every piece in its place and at its offset. | Laying them out as the pixels of cloth.png, and PNG's format. |
-| Close-ups | Each strip of the cloth gets one, under its own name. Each of its crossings has the color of the thread on top. | Laying those out as pixels, the shading, and the pink marks. |
+| Close-ups | Each strip of the cloth gets one, under its own name, and no two of their file names differ only in capitals. Each of its crossings has the color of the thread on top. | Laying those out as pixels, the shading, and the pink marks. |
 | Sequences | Repeating, filling, reversing, mirroring, interleaving and runs of frames give the right number of items, each in its place. A lift has just the frames that it's given. | That each word calls the right one of these, and joining the parts of a line. |
 | Offsets | A number is read as it's written. A row of `*` and `@`, such as `@4*2@-1`, repeats what's before it just that often, and moves each piece by just the sum of its offsets. | The rest of reading a design: names, brackets, colors, and passing each setting to its strip or cloth. |
 | Names | No two strips of a cloth share a name, whatever the design says. | The message that refuses a name. |

@@ -36,7 +36,7 @@ fn pictures(cloth: loom.Cloth, zoom: loom.Count?) -> List<Output> {
       and result[0].0 == "cloth.png"
       and result[0].1 == picture.draw(cloth, zoom)
       and every at, strip in cloth.strips() {
-        result[1 + at].0 == "strip-{strip.name}.png"
+        is_named_for(result[1 + at].0, strip.name, result[..1 + at])
           and result[1 + at].1 == close_up.draw(strip, cloth.yarns)
       }
   }
@@ -46,10 +46,32 @@ fn pictures(cloth: loom.Cloth, zoom: loom.Count?) -> List<Output> {
 
   var files: List<Output> = [("cloth.png", picture.draw(cloth, zoom))]
   for strip in cloth.strips() {
-    files.push(("strip-{strip.name}.png", close_up.draw(strip, cloth.yarns)))
+    files.push((close_up_name(strip.name, files), close_up.draw(strip, cloth.yarns)))
   }
 
   files
+}
+
+// A close-up gets a number only if its plain name is taken, as that of `band` is by `Band`.
+spec fn is_named_for(file_name: Str, strip_name: Str, earlier: [Output]) -> Bool {
+  plain = "strip-{strip_name}.png"
+  is_taken = plain.size <= Size.max_items()
+    and any file in earlier { unicode.name_key(file.0) == unicode.name_key(plain) }
+  if is_taken { file_name.starts_with("strip-{strip_name}-") } else { file_name == plain }
+}
+
+// The number follows a hyphen, which can't be part of a strip's name.
+fn close_up_name(strip_name: Str, earlier: [Output]) -> Text {
+  claim is_named_for(result, strip_name, earlier)
+  claim every file in earlier { unicode.name_key(file.0) != unicode.name_key(result) }
+
+  var name = "strip-{strip_name}.png", number = 1
+  while earlier.any(file => unicode.name_key(file.0) == unicode.name_key(name)) {
+    number += 1
+    name = "strip-{strip_name}-{number}.png"
+  }
+
+  name
 }
 
 // Saves each file in the folder, unless one of them would replace the design.

@@ -133,3 +133,15 @@ test "Band and band each keep their close-up on a disk that ignores capitals" wi
     expect threads_in("strip-band-2.png") == 2
   })
 }
+
+test "a close-up is numbered only if its name is taken, whatever the disk" with scenarios {
+  ignores_case = each(false, true)
+  with_designs(() => {
+    main_host().edit_disk(disk => { disk.ignores_case = ignores_case })
+    write_file("six.weave", design_with_strips(["ètù", "band", "Ètù", "etu", "ÈTÙ", "band2"]))
+    expect run_command("six.weave out").exit_code == 0
+    for at, name in ["ètù", "band", "Ètù-2", "etu", "ÈTÙ-3", "band2"] {
+      expect threads_in("strip-{name}.png") == at + 1
+    }
+  })
+}
