@@ -145,3 +145,15 @@ test "a close-up is numbered only if its name is taken, whatever the disk" with 
     }
   })
 }
+
+test "a save that fails partway leaves no old instructions beside a new picture" with scenarios {
+  with_designs(() => {
+    expect run_command("check.weave out").exit_code == 0
+    (old_picture, old_sheet) = (read_file_bytes("out/cloth.png"), read_file("out/instructions.txt"))
+    write_file("new.weave", design_with_strips(["band"]))
+    write_file("out/strip-band.png/in-the-way", "")
+    expect run_command("new.weave out").exit_code == 2
+    expect read_file_bytes("out/cloth.png") == old_picture
+      or read_file("out/instructions.txt") != old_sheet
+  })
+}
