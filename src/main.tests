@@ -1,6 +1,6 @@
 // These tests run the real main on a simulated machine.
 import server/scenarios {
-  CommandResult, main_host, read_file, read_file_bytes, run_command, write_file,
+  CommandResult, check_concurrent, main_host, read_file, read_file_bytes, run_command, write_file,
 }
 
 const check = """
@@ -156,4 +156,38 @@ test "a save that fails partway leaves no old instructions beside a new picture"
     expect read_file_bytes("out/cloth.png") == old_picture
       or read_file("out/instructions.txt") != old_sheet
   })
+}
+
+// The folder out has been used for check.weave, and each file of revised.weave would differ.
+fn with_revision(scene: fn()) {
+  with_designs(() => {
+    write_file("revised.weave", check.replace("cream*2", "cream*3"))
+    for command in ["check.weave old", "revised.weave new", "check.weave out"] {
+      expect run_command("{command} --zoom 1").exit_code == 0
+    }
+
+    scene()
+  })
+}
+
+fn out_matches(folder: Str) -> Bool {
+  ["cloth.png", "strip-check.png", "instructions.txt"].all(
+    name => read_file_bytes("out/{name}") == read_file_bytes("{folder}/{name}")
+  )
+}
+
+test "whatever fails, instructions are only found beside their own pictures" with scenarios {
+  with_revision(() => {
+    result = simulate(() => run_command("revised.weave out --zoom 1"))
+    if result.exit_code == 0 { expect out_matches("new") }
+    expect out_matches("old")
+      or out_matches("new")
+      or read_file("out/instructions.txt") is some(note) and note.starts_with("UNFINISHED")
+
+    expect run_command("revised.weave out --zoom 1").exit_code == 0 and out_matches("new")
+  })
+}
+
+test "two runs into one folder act as if one came after the other" with scenarios {
+  with_revision(() => check_concurrent("revised.weave out --zoom 1", "check.weave out --zoom 2"))
 }
