@@ -38,5 +38,7 @@
 - No number, sequence or side of a picture can be over 2,147,483,647, which is the most that PNG
   allows. Below that, only memory and time limit a design's size. Take-up is at most 100%, and
   brackets nest less than 500 deep.
-- Nothing is saved if the design has a mistake, or would be overwritten. Each file is replaced whole,
-  one after another, and other files in the folder stay, such as the close-up of a renamed strip.
+- Nothing is saved if the design has a mistake, or would be overwritten. Each file is replaced whole.
+  Until all the pictures are saved, instructions.txt only says UNFINISHED, so that's what a full disk
+  or a power cut leaves. Two runs into one folder take turns, if its disk has locks.
+- Other files in the folder stay, such as the close-up of a renamed strip.

@@ -10,6 +10,9 @@ import ./loom
 import ./picture
 import ./report
 
+const sheet_name = "instructions.txt"
+const unfinished_note = "UNFINISHED: not all of this folder's files were saved. Run weave again.\n"
+
 // Weaves the cloth that DESIGN describes, saves its pictures and instructions in FOLDER, and prints
 // its size, its yarn and its loose spans.
 data Options {
@@ -74,14 +77,21 @@ fn close_up_name(strip_name: Str, earlier: [Output]) -> Text {
   name
 }
 
-// Saves each file in the folder, unless one of them would replace the design.
-fn save_all(files: [Output], folder: Path, design_file: Path) {
+// Saves the pictures and the instructions in the folder, unless one would replace the design.
+fn save_all(drawn: [Output], sheet: Str, folder: Path, design_file: Path) {
   io.make_folders(folder)
-  for (name, _) in files {
+  sheet_file: Path = "{folder}/{sheet_name}"
+  for name in drawn.map(file => file.0) + [sheet_name] {
     if io.is_same_file("{folder}/{name}", design_file) { fail WouldReplaceDesign {} }
   }
 
-  for (name, contents) in files { io.save("{folder}/{name}", contents) }
+  // Runs take turns, if the disk has locks.
+  _lock: io.Lock? = io.lock("{folder}/") catch io.Error { reason: :unsupported, .. } { none }
+
+  // In this order, a run that stops partway never leaves instructions beside another's pictures.
+  io.save(sheet_file, unfinished_note)
+  for (name, contents) in drawn { io.save("{folder}/{name}", contents) }
+  io.save(sheet_file, sheet)
 }
 
 fn main() -> u8 {
@@ -91,14 +101,13 @@ fn main() -> u8 {
     return complain(1, "{options.design}:{e.line}:{e.column}: {e.message}")
   }
 
-  var files = pictures(cloth, options.zoom) catch picture.TooLarge(_) {
+  drawn = pictures(cloth, options.zoom) catch picture.TooLarge(_) {
     return complain(1, "the picture would be too large for a PNG file")
   }
 
   summary = report.summary(cloth)
   sheet = summary + "\n" + instructions.write(cloth)
-  files.push(("instructions.txt", sheet.into_bytes()))
-  save_all(files, options.folder.path(), options.design.path()) catch e {
+  save_all(drawn, sheet, options.folder.path(), options.design.path()) catch e {
     return match e {
       WouldReplaceDesign(_) =>
         complain(2, "the design would be overwritten, so choose another folder")

@@ -191,3 +191,10 @@ test "whatever fails, instructions are only found beside their own pictures" wit
 test "two runs into one folder act as if one came after the other" with scenarios {
   with_revision(() => check_concurrent("revised.weave out --zoom 1", "check.weave out --zoom 2"))
 }
+
+test "a disk with no locks can still be saved to" with scenarios {
+  with_revision(() => {
+    main_host().edit_disk(disk => { disk.has_flock = false })
+    expect run_command("revised.weave out --zoom 1").exit_code == 0 and out_matches("new")
+  })
+}
