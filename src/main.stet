@@ -18,7 +18,7 @@ const unfinished_note = "UNFINISHED: not all of this folder's files were saved. 
 data Options {
   design: cli.File,
   folder: cli.File,
-  zoom: loom.Count?,  // how many pixels wide to draw each crossing
+  zoom: loom.Count?,  // how many pixels to give the shorter side of a crossing
 }
 
 Options is cli.Cli { design as "DESIGN", folder as "FOLDER" }
