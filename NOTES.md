@@ -3,10 +3,18 @@
 ## Open questions
 - **Does the weft always catch the edge thread?** The spec doesn't say. We take it that the weaver
   catches it by hand on every pass, so a weft span ends at the strip's edge and never crosses a seam.
+  The instructions don't tell her to. If she doesn't, and starts the shuttle beside thread 1, both edge
+  threads of README.md's zigzag are left out for its whole length, with no warning. The alternatives
+  are a line in the instructions, or saying where the shuttle starts and warning of missed edges.
 - **How long is "overlong"?** The spec gives no number. Each strip may set its own, and otherwise a
   span of more than 5 threads or passes is warned of.
 - **Is an offset woven in, or trimmed off?** We take it that the weaver starts that piece part of the
   way into its pattern, so an offset wastes no yarn and all pieces are equally long.
+- **Should a close-up have a greatest length?** It shows the weft and the lifts twice over, however
+  long they are. For 240 threads and a weft of 32,000 passes, that's 768,000 pixels, 140 MB and about
+  20 seconds. A shorter one would have to leave some loose spans out.
+- **Should the close-up of a renamed or dropped strip be removed?** Today it stays in the folder, and
+  looks like part of the new cloth. Removing every other strip-*.png could delete someone's own file.
 
 ## Rules that must always hold
 1. The color at every crossing is that of the thread on top: the warp thread if its frame is lifted
@@ -22,10 +30,11 @@
 
 ## Other rules
 - Warp spans are found as though the lifts repeated forever. So a cloth that's shorter than two
-  repeats may be warned of a span that it doesn't reach.
+  repeats may be warned of a span that it doesn't reach. And if a cloth has no more passes than the
+  limit, there's no warning of a thread that would only be bound after its end.
 - A warning counts passes from the start of the strip's lifts, as in a piece with no offset. A span
   that crosses the join goes on counting into the second repeat.
-- A thread or a pass that's never bound is warned of even if it's shorter than the limit.
+- A thread or a pass that the pattern never binds is warned of even if it's shorter than the limit.
 - Lifting a frame that has no thread in that strip is a mistake in the design.
 - Strips and yarns that the cloth doesn't use get no warnings, instructions or totals.
 - All the pieces of one strip are woven end to end on one warp, so its loom waste is counted once.
@@ -41,4 +50,4 @@
 - Nothing is saved if the design has a mistake, or would be overwritten. Each file is replaced whole.
   Until all the pictures are saved, instructions.txt only says UNFINISHED, so that's what a full disk
   or a power cut leaves. Two runs into one folder take turns, if its disk has locks.
-- Other files in the folder stay, such as the close-up of a renamed strip.
+- Other files in the folder stay.

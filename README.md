@@ -22,7 +22,8 @@ The pictures have thread 1 on the left and pass 1 at the top. A weaver sees the 
 with pass 1 nearest her, so the instructions have her count threads from her right.
 
 It exits with 0 even if there are warnings, with 1 for a mistake in the design or a picture that's
-too large for a PNG, and with 2 for a wrong command line or a file that can't be read or saved.
+too large for a PNG, and with 2 for a wrong command line or a file that can't be read or saved. It
+exits with 101 if it can't print, and with 102 if a design is too large for memory.
 
 ## A design
 
@@ -73,25 +74,26 @@ by itself rises alone. `name@12` starts a strip 12 passes into its pattern, and 
 ## What's proved, and what's tested
 
 Each of these is proved for every input, as far as its last column says. The claims are about runs
-that finish, so they don't rule out a design that's too large for memory.
+that finish, so they don't rule out a design that's too large for memory. That a sound design is
+accepted at all is only tested.
 
 | About | Proved | Only tested |
 |-|-|-|
 | Crossings | Each shows the warp thread if its frame is lifted, and otherwise the weft, with every piece in its place and at its offset. | Laying them out as the pixels of cloth.png, and PNG's format. |
 | Close-ups | Each strip of the cloth gets one, under its own name, and no two of their file names differ only in capitals. Each of its crossings has the color of the thread on top. | Laying those out as pixels, the shading, and the pink marks. |
-| Sequences | Repeating, filling, reversing, mirroring, interleaving and runs of frames give the right number of items, each in its place. A lift has just the frames that it's given. | That each word calls the right one of these, and joining the parts of a line. |
+| Sequences | Repeating, filling, reversing, mirroring, interleaving and runs of frames give the right number of items, each in its place. A lift has just the frames that it's given. | That each word calls the right one of these, with the right size, and joining the parts of a line. |
 | Offsets | A number is read as it's written. A row of `*` and `@`, such as `@4*2@-1`, repeats what's before it just that often, and moves each piece by just the sum of its offsets. | The rest of reading a design: names, brackets, colors, and passing each setting to its strip or cloth. |
 | Names | No two strips of a cloth share a name, whatever the design says. | The message that refuses a name. |
 | Yarn | Each yarn's count of threads and passes is exact. Its length is never less than the cloth takes, with the take-up and waste that you gave, and is over only by rounding up to centimeters. | Printing the table, and its "all yarns" line. |
 | Warps | The length to wind is enough for all of a strip's pieces and one loom waste, with less than a centimeter to spare for each piece. The warps add up to just the warp in each yarn's total. | Printing the length. |
-| Warnings | Every overlong span of a piece, warp or weft, lies in a warned span on the same side, at any offset and across the join between repeats. So does a thread or a pass that's never bound. Each warned span is in the pattern, ends where it's said to, lies on the side that's named, is too long or never bound, and is listed once. | Gathering spans into lines, and their wording and numbering. |
-| Instructions | The number of pieces to weave at each offset is the number in the cloth. The list of passes behind each table, when it's repeated, gives the whole piece. Folding a list into repeated rows loses nothing and changes nothing. | Writing out the tables, how often to go through them, and the order of sewing. |
+| Warnings | Every overlong span of a piece, warp or weft, lies in a warned span on the same side, at any offset and across the join between repeats. So does a thread or a pass that the pattern never binds. Each warned span is in the pattern, ends where it's said to, lies on the side that's named, is too long or never bound, and is listed once. | Printing each strip's spans, gathered into lines, and their wording and numbering. |
+| Instructions | The number of pieces to weave at each offset is the number in the cloth. The list of passes behind each table, when it's repeated, gives the whole piece. Folding a list into repeated rows loses nothing and changes nothing. | Writing out the tables, how often to go through them, which way round to thread, and the order of sewing. |
 
 Checked at run time: a yarn's id is in the cloth's list, no sum overflows, and each row of a picture
 has the right width. A slip there would stop the program. The default zoom, the exit codes and saving
-the files are only tested.
+the files are only tested. The tests of saving try a kill, a power cut, a failing disk and a second run.
 
 Beside the unit tests, test/model.py weaves 200 random designs and one long cloth on a plain loom of
 its own. It compares every pixel of cloth.png, the color and marks of each crossing in the close-ups,
-the sizes, the yarn table and every warning. It also follows the instructions, to see that they make
-the same cloth from the same warp.
+the sizes, the yarn table and every warning. It also follows the instructions from the weaver's seat,
+to see that they make the same cloth, the same way round, from the same warp.
