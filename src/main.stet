@@ -58,7 +58,7 @@ fn pictures(cloth: loom.Cloth, zoom: loom.Count?) -> List<Output> {
 // A close-up gets a number only if its plain name is taken, as that of `band` is by `Band`.
 spec fn is_named_for(file_name: Str, strip_name: Str, earlier: [Output]) -> Bool {
   plain = "strip-{strip_name}.png"
-  is_taken = plain.size <= Size.max_items()
+  is_taken = plain.size <= Size.max_items()  // A proof's text has no limit, but name_key's does.
     and any file in earlier { unicode.name_key(file.0) == unicode.name_key(plain) }
   if is_taken { file_name.starts_with("strip-{strip_name}-") } else { file_name == plain }
 }
