@@ -95,3 +95,9 @@ test "a letter isn't woven as its mirror image" {
   turned_round = at_loom.reversed().map(row => row.reversed())
   expect turned_round == drawn
 }
+
+test "the WEAVING part ends by telling her to catch the edge thread" {
+  (weaving, _) = write(design.parse(source)).cut_text("\n\n")
+  expect weaving.lines().last()
+    == "  On every pass, take the weft round the edge thread, by hand wherever the lifts would miss it."
+}
