@@ -93,6 +93,18 @@ def weave(warp, threading, passes):
             for weft, lift in passes]
 
 
+def missed_edges(threading, passes, side, catches_by_hand):
+    """The passes after which the weft turns back short of the edge thread.
+
+    The shuttle starts beside threading[side], which is 0 or -1. The lifts only take it round an edge
+    thread if it goes out on one side of that thread, and comes back on the other.
+    """
+    for number, ((_, out), (_, back)) in enumerate(zip(passes, passes[1:]), 1):
+        side = -1 - side
+        if (threading[side] in out) == (threading[side] in back) and not catches_by_hand:
+            yield number
+
+
 def sew(pieces):
     return [sum(rows, []) for rows in zip(*pieces)]
 
@@ -149,6 +161,7 @@ def follow_instructions(sheet):
 
     weaving, sewing = sheet.split("\nSEWING\n")
     hand = re.search(r"[Tt]hreads [\w ]*from (?:the|your) (left|right)", weaving)[1]
+    catches_by_hand = re.search(r"every pass, take the weft round the edge thread, by hand", weaving)
     woven, wound = {}, dict.fromkeys(YARNS, 0)
     for section in weaving.split("\nSTRIP ")[1:]:
         head, warp_table, threading_table, *pieces = section.split("\n\n")
@@ -164,7 +177,10 @@ def follow_instructions(sheet):
             table = read_table(piece, passes)
             copies, mark = re.search(r"Weave (\d+) .* marked (.*)\.", piece).groups()
             times, extra = re.search(r"table (\d+) times?(?:.* pass (\d+))?", piece).groups()
-            rows = weave(warp, threading, table * int(times) + table[:int(extra or 0)])
+            made = table * int(times) + table[:int(extra or 0)]
+            for side in 0, -1:
+                assert not any(missed_edges(threading, made, side, catches_by_hand))
+            rows = weave(warp, threading, made)
             woven[mark] = [rows[::-1]] * int(copies)  # The first pass is nearest the weaver.
     laid = [woven[mark].pop() for mark in re.findall(r"\d+\. (.*)", sewing)]
     assert not any(woven.values()) and "from the left" in sewing
