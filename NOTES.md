@@ -1,11 +1,6 @@
 # Notes
 
 ## Open questions
-- **Does the weft always catch the edge thread?** The spec doesn't say. We take it that the weaver
-  catches it by hand on every pass, so a weft span ends at the strip's edge and never crosses a seam.
-  The instructions don't tell her to. If she doesn't, and starts the shuttle beside thread 1, both edge
-  threads of README.md's zigzag are left out for its whole length, with no warning. The alternatives
-  are a line in the instructions, or saying where the shuttle starts and warning of missed edges.
 - **How long is "overlong"?** The spec gives no number. Each strip may set its own, and otherwise a
   span of more than 5 threads or passes is warned of.
 - **Is an offset woven in, or trimmed off?** We take it that the weaver starts that piece part of the
@@ -27,8 +22,12 @@
    repeats. No span is warned of that isn't in the pattern, on the wrong side, or twice.
 6. A weaver who follows the instructions makes the cloth in the picture, and not its mirror image.
 7. No two strips of a cloth share a name, and each close-up shows the strip that it's named for.
+8. A weaver who does just what the instructions say leaves no edge thread out of the cloth, whichever
+   side her shuttle starts on.
 
 ## Other rules
+- The instructions tell the weaver to catch the edge thread on every pass, by hand if need be. So a
+  weft span ends at the strip's edge, and there's no warning of an edge that the lifts would miss.
 - Warp spans are found as though the lifts repeated forever. So a cloth that's shorter than two
   repeats may be warned of a span that it doesn't reach. And if a cloth has no more passes than the
   limit, there's no warning of a thread that would only be bound after its end.

@@ -18,6 +18,7 @@ const heading = """
     a piece. The pictures show it turned round, with thread 1 on the left and pass 1 at the top.
     Numbers in brackets are the frames to lift for one pass. Keep to a weft until another is named.
     If a row of a table goes on over several lines, do all of them each time.
+    On every pass, take the weft round the edge thread, by hand wherever the lifts would miss it.
 
   """
 
