@@ -198,3 +198,86 @@ test "a disk with no locks can still be saved to" with scenarios {
     expect run_command("revised.weave out --zoom 1").exit_code == 0 and out_matches("new")
   })
 }
+
+// The design in README.md.
+const zigzag = """
+  yarn indigo = #1b2559
+  yarn gold = #e3aa2e
+  let twill = [1 2] [2 3] [3 4] [1 4]
+  strip zigzag \{
+    warp = mirror(gold*2 indigo*22)
+    threading = point(1..4)
+    weft = gold*24 indigo*24
+    lifts = twill
+    longest_span = 3
+  }
+  cloth \{
+    strips = (zigzag zigzag@24)*4
+    length = 30 cm
+    threads_per_cm = 16
+    passes_per_cm = 16
+  }
+  """
+
+const zigzag_summary = """
+  CLOTH
+    8 pieces, sewn side by side
+    24.0 cm wide, 384 threads
+    30.0 cm long, 480 passes
+
+  YARN, with 10% take-up, and 50 cm of loom waste on each warp
+    yarn       threads  passes      warp      weft    in all
+    indigo         352   1,920  138.16 m   63.36 m  201.52 m
+    gold            32   1,920   12.56 m   63.36 m   75.92 m
+    all yarns      384   3,840  150.72 m  126.72 m  277.44 m
+
+  LOOSE SPANS
+    zigzag: none longer than 3
+
+  """
+
+fn weave_into_out(source: Str) -> CommandResult {
+  write_file("next.weave", source)
+  run_command("next.weave out --zoom 1")
+}
+
+// The file that the instructions name in the first line under a strip's heading.
+fn named_close_up(strip: Str) -> Text? {
+  sheet = try read_file("out/instructions.txt")
+  (_, rest) = sheet.cut_text("\nSTRIP {strip}\n  Its close-up is ")
+  (try rest).lines()[0].strip_suffix(".")
+}
+
+fn leftover_lines(names: [Str]) -> Text {
+  names.map(name => "weave: {name} isn't part of this cloth\n").join("")
+}
+
+test "a renamed strip's old close-up is named as a leftover, unless the run fails" with scenarios {
+  with_designs(() => {
+    expect weave_into_out(zigzag) == CommandResult { stdout: zigzag_summary }
+    old_close_up = read_file_bytes("out/strip-zigzag.png")
+
+    chevron = zigzag.replace("zigzag", "chevron")
+    renamed = CommandResult {
+      stdout: zigzag_summary.replace("zigzag", "chevron"),
+      stderr: "weave: strip-zigzag.png isn't part of this cloth\n",
+    }
+
+    expect weave_into_out(chevron) == renamed
+    expect weave_into_out(chevron.replace("gold*24", "gould*24")) == CommandResult {
+      exit_code: 1,
+      stderr: "weave: next.weave:7:10: gould isn't defined above this line\n",
+    }
+
+    expect weave_into_out(chevron) == renamed
+    expect read_file_bytes("out/strip-zigzag.png") == old_close_up
+  })
+}
+
+test "the instructions say which strip a numbered close-up shows" with scenarios {
+  with_designs(() => {
+    expect weave_into_out(design_with_strips(["Band", "band"])).exit_code == 0
+    expect named_close_up("Band") == "strip-Band.png"
+    expect named_close_up("band") == "strip-band-2.png"
+  })
+}
