@@ -281,3 +281,65 @@ test "the instructions say which strip a numbered close-up shows" with scenarios
     expect named_close_up("band") == "strip-band-2.png"
   })
 }
+
+// The simulated disk that ignores capitals doesn't know that Ẹ is one, as some real ones don't.
+const strip_names: [Str] = ["band", "Band", "BAND", "ètù", "Ètù", "bẹ", "Bẹ", "BẸ"]
+
+const own_files: [Str] = [
+  "strip-photo.png",
+  "strip-.png",
+  "strip-band-2.png",
+  "strip-e\u{300}tu\u{300}.png",
+  "Strip-band.png",
+  "strip-band.PNG",
+  "strip-band.png.txt",
+  "old/strip-band.png",
+]
+
+type Pick = Int where 0 <= it < 8
+type Picks = List<Pick> where 1 <= it.size <= 4
+type Runs = List<Picks> where it.size <= 4
+
+// What each file in the folder out holds, under the name that the disk keeps.
+fn files_in_out() -> Map<Text, List<u8>> {
+  var files = Map<Text, List<u8>>()
+  for path, contents in main_host().edit_disk(disk => disk.files) {
+    if path.strip_prefix("out/") is some(name) { files[name] = contents }
+  }
+
+  files
+}
+
+// Weaves these strips into out, and tells what was saved there by what the files hold.
+fn check_next_run(strips: [Str]) {
+  earlier = files_in_out().keys()
+  for name in earlier { write_file("out/{name}", "untouched") }
+  result = weave_into_out(design_with_strips(strips))
+  expect result.exit_code == 0
+
+  for at, strip in strips {
+    expect named_close_up(strip) is some(name) and threads_in(name) == at + 1
+  }
+
+  files = files_in_out()
+  untouched = files.keys().filter(name => files.get(name) == "untouched".bytes)
+  expect earlier.all(name => files.has(name))
+  expect files.size - untouched.size == strips.size + 2
+
+  leftovers = untouched.filter(name => name.starts_with("strip-") and name.ends_with(".png"))
+  expect result.stderr == leftover_lines(leftovers.sorted().map(name => name[..]))
+}
+
+test "each close-up in a folder that's used again is a strip's or a leftover" (
+  runs: Runs,
+  own: List<Pick>,
+  ignores_case: Bool,
+) with scenarios {
+  with_designs(() => {
+    main_host().edit_disk(disk => { disk.ignores_case = ignores_case })
+    for pick in own { write_file("out/{own_files[pick]}", "my own") }
+    for picks in runs {
+      check_next_run(Set.of(picks).keys().map(pick => strip_names[pick]))
+    }
+  })
+}

@@ -323,7 +323,9 @@ def check(seed, lengths=range(1, 121)):
     used = [strips[name] for name in {name for name, _ in pieces}]
     assert set(os.listdir("out")) == {"cloth.png", "instructions.txt", *(f"strip-{s.name}.png" for s in used)}
     for strip in used:
-        assert list(read_close_up(f"out/strip-{strip.name}.png", len(strip.warp))) == list(close_up(strip))
+        named = re.search(rf"^STRIP {strip.name}\n  Its close-up is (.*)\.$", sheet, re.M)
+        assert named and named[1] == f"strip-{strip.name}.png"
+        assert list(read_close_up(f"out/{named[1]}", len(strip.warp))) == list(close_up(strip))
 
     assert figures(summary, "YARN") == [take_up, waste]
     stretch, needs = Fraction(100 + take_up, 100), []
