@@ -8,8 +8,6 @@
 - **Should a close-up have a greatest length?** It shows the weft and the lifts twice over, however
   long they are. For 240 threads and a weft of 32,000 passes, that's 768,000 pixels, 140 MB and about
   20 seconds. A shorter one would have to leave some loose spans out.
-- **Should the close-up of a renamed or dropped strip be removed?** Today it stays in the folder, and
-  looks like part of the new cloth. Removing every other strip-*.png could delete someone's own file.
 
 ## Rules that must always hold
 1. The color at every crossing is that of the thread on top: the warp thread if its frame is lifted
@@ -24,6 +22,9 @@
 7. No two strips of a cloth share a name, and each close-up shows the strip that it's named for.
 8. A weaver who does just what the instructions say leaves no edge thread out of the cloth, whichever
    side her shuttle starts on.
+9. The close-up that the instructions name for a strip is in the folder, and shows that strip.
+10. After a run that succeeds and can list the folder, each strip-*.png there is named either in the
+    instructions or as a leftover, never both, and no leftover has been changed or removed.
 
 ## Other rules
 - The instructions tell the weaver to catch the edge thread on every pass, by hand if need be. So a
@@ -49,4 +50,7 @@
 - Nothing is saved if the design has a mistake, or would be overwritten. Each file is replaced whole.
   Until all the pictures are saved, instructions.txt only says UNFINISHED, so that's what a full disk
   or a power cut leaves. Two runs into one folder take turns, if its disk has locks.
-- Other files in the folder stay.
+- A leftover may be a folder or a link, even one that leads to a close-up. A line break in its name,
+  or a byte that isn't text, is written as an escape such as `\x0a`.
+- On a disk that keeps a saved close-up under its old capitals, the instructions still spell its name
+  with the strip's new ones, which open the same file there.

@@ -18,12 +18,18 @@ It prints the cloth's size, yarn and loose spans, and saves these in the folder 
 | strip-NAME.png | A close-up of each strip. Loose spans are pink: solid on the face, dotted on the back. |
 | instructions.txt | What was printed, and then how to wind, thread, weave and sew each strip. |
 
+Under each strip's heading, the instructions name its close-up. Nothing in the folder is deleted, so
+a strip that you rename or drop leaves its old close-up there. Once everything is saved, each
+strip-*.png that the run didn't save is named on standard error, in the order of the names' bytes:
+
+    weave: strip-zigzag.png isn't part of this cloth
+
 The pictures have thread 1 on the left and pass 1 at the top. A weaver sees the cloth turned round,
 with pass 1 nearest her, so the instructions have her count threads from her right.
 
-It exits with 0 even if there are warnings, with 1 for a mistake in the design or a picture that's
-too large for a PNG, and with 2 for a wrong command line or a file that can't be read or saved. It
-exits with 101 if it can't print, and with 102 if a design is too large for memory.
+It exits with 0 even if there are warnings or leftovers, with 1 for a mistake in the design or a
+picture that's too large for a PNG, and with 2 for a wrong command line or a file that can't be read
+or saved. It exits with 101 if it can't print, and with 102 if a design is too large for memory.
 
 ## A design
 

@@ -22,12 +22,16 @@ const heading = """
 
   """
 
-pub fn write(cloth: Cloth) -> Text {
-  strips = cloth.strips().map(strip => strip_section(cloth, strip))
-  "{heading}\n{strips.join("\n")}\n{sewing_section(cloth)}"
+// `close_ups` has the name of a file for each of the cloth's strips, in their order.
+pub fn write(cloth: Cloth, close_ups: [Text]) -> Text {
+  require close_ups.size == cloth.strips().size
+
+  strips = cloth.strips()
+  sections = List.filled_by(strips.size, at => strip_section(cloth, strips[at], close_ups[at]))
+  "{heading}\n{sections.join("\n")}\n{sewing_section(cloth)}"
 }
 
-fn strip_section(cloth: Cloth, strip: Frozen<Strip>) -> Text {
+fn strip_section(cloth: Cloth, strip: Frozen<Strip>, close_up: Str) -> Text {
   proved require cloth.pieces.any(piece => piece.strip == strip)
 
   counts = count_by_offset(cloth, strip)
@@ -38,6 +42,7 @@ fn strip_section(cloth: Cloth, strip: Frozen<Strip>) -> Text {
   frames = strip.threads.map(thread => thread.frame)
   var section = """
     STRIP {strip.name}
+      Its close-up is {close_up}.
       Wind {wording.threads(strip.threads.size)}, each {warp_length} long, for {wording.pieces(pieces)}.
       Set them at {cloth.threads_per_cm} to the cm, which makes the strip {width} wide.
       Beat {wording.passes(cloth.passes_per_cm)} to the cm.

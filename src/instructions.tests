@@ -19,9 +19,10 @@ const source = """
   """
 
 test "the whole sheet" {
-  expect write(design.parse(source)) == heading + """
+  expect write(design.parse(source), ["strip-band.png"]) == heading + """
 
     STRIP band
+      Its close-up is strip-band.png.
       Wind 20 threads, each 0.68 m long, for 3 pieces.
       Set them at 8 to the cm, which makes the strip 2.5 cm wide.
       Beat 5 passes to the cm.
@@ -90,14 +91,14 @@ test "a letter isn't woven as its mirror image" {
   expect drawn.map(row => row.join("")) == ["###", "#..", "##.", "#.."]
 
   // The cloth grows away from the weaver, so she sees its first pass at the bottom.
-  counts_from_right = write(cloth).contains("from your right")
+  counts_from_right = write(cloth, ["strip-letter.png"]).contains("from your right")
   at_loom = drawn.reversed().map(row => if counts_from_right { row.reversed() } else { row })
   turned_round = at_loom.reversed().map(row => row.reversed())
   expect turned_round == drawn
 }
 
 test "the WEAVING part ends by telling her to catch the edge thread" {
-  (weaving, _) = write(design.parse(source)).cut_text("\n\n")
+  (weaving, _) = write(design.parse(source), ["strip-band.png"]).cut_text("\n\n")
   expect weaving.lines().last()
     == "  On every pass, take the weft round the edge thread, by hand wherever the lifts would miss it."
 }

@@ -77,8 +77,36 @@ fn close_up_name(strip_name: Str, earlier: [Output]) -> Text {
   name
 }
 
+// Of the names in a folder, those that could pass for a close-up, but weren't saved with the cloth.
+fn leftovers(listed: [Text], saved: [Text]) -> List<Text> {
+  listed
+    .filter(name => name.starts_with("strip-") and name.ends_with(".png") and not saved.has(name))
+    .sorted_by(name => system.raw_name_bytes(name))
+}
+
+// A disk that ignores capitals may go on listing a file under those that it had before it was
+// saved.
+fn name_as_listed(saved: Str, listed: [Text], folder: Path) -> Text? {
+  if listed.has(saved) { return saved }
+  alike = listed.filter(name => unicode.name_key(name) == unicode.name_key(saved))
+  if alike.size == 1 { return alike[0] }
+
+  // Some disks only ignore some letters' capitals. A link to the file isn't the file.
+  opened = io.Folder.open_to_read(folder)
+  file = try opened.stat(saved)
+  alike.first_where(name => opened.stat(name) is some(other) and other.is_same_file(file))
+}
+
+// What to tell the user about the other close-ups in the folder, a line each.
+fn leftover_notes(drawn: [Output], folder: Path) -> List<Text> {
+  listed = io.list_names(folder)
+  saved = drawn.filter_map(file => name_as_listed(file.0, listed, folder))
+  leftovers(listed, saved).map(name => "{name} isn't part of this cloth")
+}
+
 // Saves the pictures and the instructions in the folder, unless one would replace the design.
-fn save_all(drawn: [Output], sheet: Str, folder: Path, design_file: Path) {
+// Returns the notes on leftovers, which it looks for before another run can save there.
+fn save_all(drawn: [Output], sheet: Str, folder: Path, design_file: Path) -> List<Text> {
   io.make_folders(folder)
   sheet_file: Path = "{folder}/{sheet_name}"
   for name in drawn.map(file => file.0) + [sheet_name] {
@@ -92,6 +120,8 @@ fn save_all(drawn: [Output], sheet: Str, folder: Path, design_file: Path) {
   io.save(sheet_file, unfinished_note)
   for (name, contents) in drawn { io.save("{folder}/{name}", contents) }
   io.save(sheet_file, sheet)
+
+  leftover_notes(drawn, folder) catch e { ["can't look for leftovers in {e.unquoted()}"] }
 }
 
 fn main() -> u8 {
@@ -106,8 +136,8 @@ fn main() -> u8 {
   }
 
   summary = report.summary(cloth)
-  sheet = summary + "\n" + instructions.write(cloth)
-  save_all(drawn, sheet, options.folder.path(), options.design.path()) catch e {
+  sheet = summary + "\n" + instructions.write(cloth, drawn[1..].map(file => file.0))
+  notes = save_all(drawn, sheet, options.folder.path(), options.design.path()) catch e {
     return match e {
       WouldReplaceDesign(_) =>
         complain(2, "the design would be overwritten, so choose another folder")
@@ -115,6 +145,11 @@ fn main() -> u8 {
     }
   }
 
+  // If the summary is lost, the run ends as a failure, and so it names no leftovers.
   Console.print(summary.trim_end())
+  if Stdout.flush() is :done {
+    for note in notes { Log.line("weave: {system.unquoted_line(note)}") }
+  }
+
   0
 }

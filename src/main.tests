@@ -317,8 +317,9 @@ fn check_next_run(strips: [Str]) {
   result = weave_into_out(design_with_strips(strips))
   expect result.exit_code == 0
 
+  // Unlike read_file_bytes, io.read finds a file that the disk keeps under its old capitals.
   for at, strip in strips {
-    expect named_close_up(strip) is some(name) and threads_in(name) == at + 1
+    expect named_close_up(strip) is some(name) and io.read("out/{name}").be32(16) == 12 * (at + 1)
   }
 
   files = files_in_out()
@@ -341,5 +342,46 @@ test "each close-up in a folder that's used again is a strip's or a leftover" (
     for picks in runs {
       check_next_run(Set.of(picks).keys().map(pick => strip_names[pick]))
     }
+  })
+}
+
+test "a dropped strip's numbered close-up and the owner's own picture are leftovers"
+    with scenarios {
+  with_designs(() => {
+    write_file("out/strip-photo.png", "my own file\n")
+    write_file("out/strip-notes.txt", "my own notes\n")
+    both = design_with_strips(["Band", "band"])
+    expect weave_into_out(both).stderr == leftover_lines(["strip-photo.png"])
+    expect weave_into_out(both.replace("= Band band", "= band band")).stderr
+      == leftover_lines(["strip-Band.png", "strip-band-2.png", "strip-photo.png"])
+    expect read_file("out/strip-photo.png") == "my own file\n"
+  })
+}
+
+test "Band renamed to band is only a leftover on a disk that keeps them apart" with scenarios {
+  ignores_case = each(false, true)
+  with_designs(() => {
+    main_host().edit_disk(disk => { disk.ignores_case = ignores_case })
+    expect weave_into_out(design_with_strips(["Band"])).exit_code == 0
+    expect weave_into_out(design_with_strips(["band"])).stderr
+      == if ignores_case { "" } else { leftover_lines(["strip-Band.png"]) }
+  })
+}
+
+test "a disk that only ignores some capitals can hold a leftover with the same letters"
+    with scenarios {
+  with_designs(() => {
+    main_host().edit_disk(disk => { disk.ignores_case = true })
+    for name in ["BẸ", "Bẹ"] { write_file("out/strip-{name}.png", "") }
+    expect weave_into_out(design_with_strips(["bẹ"])).stderr == leftover_lines(["strip-BẸ.png"])
+  })
+}
+
+test "a run that can't save names no leftovers" with scenarios {
+  with_designs(() => {
+    write_file("out/strip-old.png", "")
+    write_file("out/strip-check.png/in-the-way", "")
+    expect run_command("check.weave out").stderr
+      == "weave: can't save out/strip-check.png: it's a folder\n"
   })
 }
