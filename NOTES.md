@@ -49,7 +49,8 @@
   brackets nest less than 500 deep.
 - Nothing is saved if the design has a mistake, or would be overwritten. Each file is replaced whole.
   Until all the pictures are saved, instructions.txt only says UNFINISHED, so that's what a full disk
-  or a power cut leaves. Two runs into one folder take turns, if its disk has locks.
+  or a power cut leaves. Two runs into one folder take turns, if its disk has locks. In one
+  that can't be listed, only one user's runs do, by an empty file named .weave-lock that stays there.
 - A leftover may be a folder or a link, even one that leads to a close-up. A line break in its name,
   or a byte that isn't text, is written as an escape such as `\x0a`.
 - On a disk that keeps a saved close-up under its old capitals, the instructions still spell its name

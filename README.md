@@ -24,6 +24,8 @@ strip-*.png that the run didn't save is named on standard error, in the order of
 
     weave: strip-zigzag.png isn't part of this cloth
 
+If the folder can be saved to but not listed, one line there says so, and the run still succeeds.
+
 The pictures have thread 1 on the left and pass 1 at the top. A weaver sees the cloth turned round,
 with pass 1 nearest her, so the instructions have her count threads from her right.
 

@@ -104,6 +104,16 @@ fn leftover_notes(drawn: [Output], folder: Path) -> List<Text> {
   leftovers(listed, saved).map(name => "{name} isn't part of this cloth")
 }
 
+// Runs take turns, if the disk has locks. Locking a folder takes the right to list it, so without
+// that they lock a file in it, unless that's another user's.
+fn wait_for_turn(folder: Path) -> io.Lock? {
+  {
+    io.lock("{folder}/") catch io.Error { reason: :denied, .. } { io.lock("{folder}/.weave-lock") }
+  } catch io.Error { reason: :unsupported | :denied, .. } {
+    none
+  }
+}
+
 // Saves the pictures and the instructions in the folder, unless one would replace the design.
 // Returns the notes on leftovers, which it looks for before another run can save there.
 fn save_all(drawn: [Output], sheet: Str, folder: Path, design_file: Path) -> List<Text> {
@@ -113,8 +123,7 @@ fn save_all(drawn: [Output], sheet: Str, folder: Path, design_file: Path) -> Lis
     if io.is_same_file("{folder}/{name}", design_file) { fail WouldReplaceDesign {} }
   }
 
-  // Runs take turns, if the disk has locks.
-  _lock: io.Lock? = io.lock("{folder}/") catch io.Error { reason: :unsupported, .. } { none }
+  _lock = wait_for_turn(folder)
 
   // In this order, a run that stops partway never leaves instructions beside another's pictures.
   io.save(sheet_file, unfinished_note)

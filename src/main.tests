@@ -1,4 +1,5 @@
 // These tests run the real main on a simulated machine.
+import file_details
 import server/scenarios {
   CommandResult, check_concurrent, main_host, read_file, read_file_bytes, run_command, write_file,
 }
@@ -383,5 +384,30 @@ test "a run that can't save names no leftovers" with scenarios {
     write_file("out/strip-check.png/in-the-way", "")
     expect run_command("check.weave out").stderr
       == "weave: can't save out/strip-check.png: it's a folder\n"
+  })
+}
+
+test "a folder that can't be listed is saved to, and a line says so" with scenarios {
+  with_revision(() => {
+    write_file("out/strip-old.png", "")
+    file_details.chmod("out", 0o300)
+    result = run_command("revised.weave out --zoom 1")
+    expect result.stderr == "weave: can't look for leftovers in out: access is denied\n"
+    expect result.exit_code == 0 and out_matches("new")
+  })
+}
+
+test "two runs into a folder that can't be listed still take turns" with scenarios {
+  with_revision(() => {
+    file_details.chmod("out", 0o300)
+    check_concurrent("revised.weave out --zoom 1", "check.weave out --zoom 2")
+  })
+}
+
+test "another user's lock file doesn't stop a run" with scenarios {
+  with_revision(() => {
+    file_details.chmod("out", 0o300)
+    main_host().edit_disk(disk => { disk.denied = ["out/.weave-lock"] })
+    expect run_command("revised.weave out --zoom 1").exit_code == 0 and out_matches("new")
   })
 }
