@@ -13,6 +13,9 @@ import ./report
 const sheet_name = "instructions.txt"
 const unfinished_note = "UNFINISHED: not all of this folder's files were saved. Run weave again.\n"
 
+// Nothing is ever removed or renamed, since a file may be the user's own.
+claim never uses files except [files.read, io.make_folders, io.lock, io.save]
+
 // Weaves the cloth that DESIGN describes, saves its pictures and instructions in FOLDER, and prints
 // its size, its yarn and its loose spans.
 data Options {
@@ -79,6 +82,13 @@ fn close_up_name(strip_name: Str, earlier: [Output]) -> Text {
 
 // Of the names in a folder, those that could pass for a close-up, but weren't saved with the cloth.
 fn leftovers(listed: [Text], saved: [Text]) -> List<Text> {
+  // Each close-up in the folder was saved or is a leftover, and never both.
+  claim every name in listed {
+    if name.starts_with("strip-") and name.ends_with(".png") { result.has(name) != saved.has(name) }
+  }
+
+  claim every name in result { listed.has(name) }
+
   listed
     .filter(name => name.starts_with("strip-") and name.ends_with(".png") and not saved.has(name))
     .sorted_by(name => system.raw_name_bytes(name))
@@ -154,11 +164,12 @@ fn main() -> u8 {
     }
   }
 
-  // If the summary is lost, the run ends as a failure, and so it names no leftovers.
+  // A run that fails names no leftovers, so the summary has to be out first.
   Console.print(summary.trim_end())
-  if Stdout.flush() is :done {
-    for note in notes { Log.line("weave: {system.unquoted_line(note)}") }
+  if Stdout.flush() is :failed(_) {
+    return io.report(101, "The program couldn't write its standard output.")
   }
 
+  for note in notes { Log.line("weave: {system.unquoted_line(note)}") }
   0
 }

@@ -189,6 +189,35 @@ test "whatever fails, instructions are only found beside their own pictures" wit
   })
 }
 
+test "whatever fails, a run names its leftovers only if it succeeds, and keeps them"
+    with scenarios {
+  with_designs(() => {
+    write_file("out/strip-old.png", "old")
+    result = simulate(() => run_command("check.weave out --zoom 1"))
+    if result.exit_code == 0 {
+      expect result.stderr == leftover_lines(["strip-old.png"])
+        or (result.stderr.starts_with("weave: can't look for") and result.stderr.lines().size == 1)
+    }
+
+    expect result.exit_code == 0 or not result.stderr.contains("strip-old.png")
+    expect read_file("out/strip-old.png") == "old"
+  })
+}
+
+test "of two runs at once, just the later names the other's close-up" with scenarios {
+  with_designs(() => {
+    for name in ["a", "b"] { write_file("{name}.weave", design_with_strips([name])) }
+    runs = ["a", "b"].map(name => scenarios.start_command("{name}.weave out --zoom 1"))
+    expect runs.all(run => run.wait_for_exit(10s) == 0)
+    expect runs.map(run => run.stderr())
+      == if named_close_up("a") is none {
+        ["", leftover_lines(["strip-a.png"])]
+      } else {
+        [leftover_lines(["strip-b.png"]), ""]
+      }
+  })
+}
+
 test "two runs into one folder act as if one came after the other" with scenarios {
   with_revision(() => check_concurrent("revised.weave out --zoom 1", "check.weave out --zoom 2"))
 }
