@@ -1,13 +1,7 @@
 # Notes
 
 ## Open questions
-- **How long is "overlong"?** The spec gives no number. Each strip may set its own, and otherwise a
-  span of more than 5 threads or passes is warned of.
-- **Is an offset woven in, or trimmed off?** We take it that the weaver starts that piece part of the
-  way into its pattern, so an offset wastes no yarn and all pieces are equally long.
-- **Should a close-up have a greatest length?** It shows the weft and the lifts twice over, however
-  long they are. For 240 threads and a weft of 32,000 passes, that's 768,000 pixels, 140 MB and about
-  20 seconds. A shorter one would have to leave some loose spans out.
+None.
 
 ## Rules that must always hold
 1. The color at every crossing is that of the thread on top: the warp thread if its frame is lifted
@@ -27,6 +21,8 @@
     instructions or as a leftover, never both, and no leftover has been changed or removed.
 
 ## Other rules
+- A span is overlong when it's more than 5 threads or passes, unless its strip sets another limit.
+- An offset is woven in, and not trimmed off. So it wastes no yarn, and all pieces are equally long.
 - The instructions tell the weaver to catch the edge thread on every pass, by hand if need be. So a
   weft span ends at the strip's edge, and there's no warning of an edge that the lifts would miss.
 - Warp spans are found as though the lifts repeated forever. So a cloth that's shorter than two
@@ -42,7 +38,8 @@
 - All the strips of a cloth have the same threads and passes to the centimeter.
 - `Band` and `band` are two strips. Some disks ignore capitals, so the close-up of whichever comes
   later in the cloth is numbered, as in strip-band-2.png, on every disk.
-- A close-up has square crossings, and shows the strip with no offset.
+- A close-up has square crossings, and shows the strip with no offset. It has no greatest length
+  short of PNG's, because it has to show every loose span.
 - Without `--zoom`, a crossing's shorter side is 2 pixels, or more in a small sample.
 - No number, sequence or side of a picture can be over 2,147,483,647, which is the most that PNG
   allows. Below that, only memory and time limit a design's size. Take-up is at most 100%, and

@@ -18,6 +18,11 @@ It prints the cloth's size, yarn and loose spans, and saves these in the folder 
 | strip-NAME.png | A close-up of each strip. Loose spans are pink: solid on the face, dotted on the back. |
 | instructions.txt | What was printed, and then how to wind, thread, weave and sew each strip. |
 
+A close-up gives 12 pixels to each thread and pass, whatever the zoom. It's as wide as its strip, and
+shows the longer of `weft` and `lifts` twice over, or 48 passes if that's more. So a weft of 2,800
+passes on 320 threads gives 3,840 by 67,200 pixels. It's never cut short, because it has to show
+every loose span.
+
 Under each strip's heading, the instructions name its close-up. Nothing in the folder is deleted, so
 a strip that you rename or drop leaves its old close-up there. Once everything is saved, each
 strip-*.png that the run didn't save is named on standard error, in the order of the names' bytes:
@@ -89,13 +94,14 @@ accepted at all is only tested.
 |-|-|-|
 | Crossings | Each shows the warp thread if its frame is lifted, and otherwise the weft, with every piece in its place and at its offset. | Laying them out as the pixels of cloth.png, and PNG's format. |
 | Close-ups | Each strip of the cloth gets one, under its own name, and no two of their file names differ only in capitals. Each of its crossings has the color of the thread on top. | Laying those out as pixels, the shading, and the pink marks. |
+| Leftovers | Nothing is deleted: the program only reads, locks, makes folders and saves. Given a list of the folder and a list of what was saved, each strip-*.png in the folder is either saved or a leftover, and never both. | Listing the folder, finding a saved file under its old capitals, that a save changes no leftover, and printing them in order. |
 | Sequences | Repeating, filling, reversing, mirroring, interleaving and runs of frames give the right number of items, each in its place. A lift has just the frames that it's given. | That each word calls the right one of these, with the right size, and joining the parts of a line. |
 | Offsets | A number is read as it's written. A row of `*` and `@`, such as `@4*2@-1`, repeats what's before it just that often, and moves each piece by just the sum of its offsets. | The rest of reading a design: names, brackets, colors, and passing each setting to its strip or cloth. |
 | Names | No two strips of a cloth share a name, whatever the design says. | The message that refuses a name. |
 | Yarn | Each yarn's count of threads and passes is exact. Its length is never less than the cloth takes, with the take-up and waste that you gave, and is over only by rounding up to centimeters. | Printing the table, and its "all yarns" line. |
 | Warps | The length to wind is enough for all of a strip's pieces and one loom waste, with less than a centimeter to spare for each piece. The warps add up to just the warp in each yarn's total. | Printing the length. |
 | Warnings | Every overlong span of a piece, warp or weft, lies in a warned span on the same side, at any offset and across the join between repeats. So does a thread or a pass that the pattern never binds. Each warned span is in the pattern, ends where it's said to, lies on the side that's named, is too long or never bound, and is listed once. | Printing each strip's spans, gathered into lines, and their wording and numbering. |
-| Instructions | The number of pieces to weave at each offset is the number in the cloth. The list of passes behind each table, when it's repeated, gives the whole piece. Folding a list into repeated rows loses nothing and changes nothing. | Writing out the tables, how often to go through them, which way round to thread, and the order of sewing. |
+| Instructions | The number of pieces to weave at each offset is the number in the cloth. The list of passes behind each table, when it's repeated, gives the whole piece. Folding a list into repeated rows loses nothing and changes nothing. | Writing out the tables, how often to go through them, which way round to thread, catching the edge thread, naming each close-up, and the order of sewing. |
 
 Checked at run time: a yarn's id is in the cloth's list, no sum overflows, and each row of a picture
 has the right width. A slip there would stop the program. The default zoom, the exit codes and saving
@@ -104,4 +110,5 @@ the files are only tested. The tests of saving try a kill, a power cut, a failin
 Beside the unit tests, test/model.py weaves 200 random designs and one long cloth on a plain loom of
 its own. It compares every pixel of cloth.png, the color and marks of each crossing in the close-ups,
 the sizes, the yarn table and every warning. It also follows the instructions from the weaver's seat,
-to see that they make the same cloth, the same way round, from the same warp.
+to see that they make the same cloth, the same way round, from the same warp, and that the weft goes
+round the edge thread at every turn, whichever side the shuttle starts on.

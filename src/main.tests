@@ -440,3 +440,44 @@ test "another user's lock file doesn't stop a run" with scenarios {
     expect run_command("revised.weave out --zoom 1").exit_code == 0 and out_matches("new")
   })
 }
+
+const rib = """
+  yarn indigo = #1b2559
+  yarn cream = #f0e6cc
+  strip rib \{
+    warp = indigo*8
+    threading = 1 2
+    weft = cream
+    lifts = 1*5 2*6
+  }
+  cloth \{
+    strips = rib rib@7
+    length = 10 cm
+    threads_per_cm = 4
+    passes_per_cm = 4
+  }
+  """
+
+const rib_summary = """
+  CLOTH
+    2 pieces, sewn side by side
+    4.0 cm wide, 16 threads
+    10.0 cm long, 40 passes
+
+  YARN, with 10% take-up, and 50 cm of loom waste on each warp
+    yarn       threads  passes    warp    weft  in all
+    indigo          16       0  5.76 m  0.00 m  5.76 m
+    cream            0      80  0.00 m  1.76 m  1.76 m
+    all yarns       16      80  5.76 m  1.76 m  7.52 m
+
+  LOOSE SPANS
+    warning: rib: the warp on frame 1 is loose on the back for 6 passes: 6-11
+    warning: rib: the warp on frame 2 is loose on the face for 6 passes: 6-11
+
+  """
+
+test "a span of 6 is overlong but one of 5 isn't, and an offset takes no yarn" with scenarios {
+  with_designs(() => {
+    expect weave_into_out(rib) == CommandResult { stdout: rib_summary }
+  })
+}
