@@ -368,7 +368,13 @@ test "each close-up in a folder that's used again is a strip's or a leftover" (
 ) with scenarios {
   with_designs(() => {
     main_host().edit_disk(disk => { disk.ignores_case = ignores_case })
-    for pick in own { write_file("out/{own_files[pick]}", "my own") }
+
+    // After write_file under other capitals, `disk.files` would disagree with the disk's listing.
+    io.make_folders("out/old")
+    for pick in own {
+      io.Folder.open_to_edit("out").save(own_files[pick], "my own")
+    }
+
     for picks in runs {
       check_next_run(Set.of(picks).keys().map(pick => strip_names[pick]))
     }
