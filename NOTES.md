@@ -1,7 +1,9 @@
 # Notes
 
 ## Open questions
-None.
+- Should a run be refused if a design with supplies is itself in the weavers' folder? For now it
+  succeeds, and a line on standard error says to take the design out.
+- Should `copies` and `price` go beyond 2,147,483,647? For now they stop there, as every number does.
 
 ## Rules that must always hold
 1. The color at every crossing is that of the thread on top: the warp thread if its frame is lifted
@@ -9,7 +11,7 @@ None.
 2. Every piece lies where I put it in the cloth, whole, and moved by just the offset that I gave.
 3. Repeating, mirroring and interleaving never lose, add or misplace a thread.
 4. The thread counts are exactly those of the expanded pattern, and I'm never told to buy less yarn
-   than the cloth takes. Each warp is wound long enough for its pieces, and agrees with the totals.
+   than the order takes. Each warp is wound long enough for its pieces, and agrees with the totals.
 5. Every overlong span is warned of, on the face or the back, even where it crosses the join between
    repeats. No span is warned of that isn't in the pattern, on the wrong side, or twice.
 6. A weaver who follows the instructions makes the cloth in the picture, and not its mirror image.
@@ -19,6 +21,11 @@ None.
 9. The close-up that the instructions name for a strip is in the folder, and shows that strip.
 10. After a run that succeeds and can list the folder, each strip-*.png there is named either in the
     instructions or as a leftover, never both, and no leftover has been changed or removed.
+11. The warps carry exactly the pieces that the order needs, mark by mark. None is over longest_warp,
+    and fewer warps wouldn't do.
+12. My stock and cones always cover all that the weavers are told to wind and weave, and one cone
+    fewer wouldn't.
+13. No price, cost or stock appears in the weavers' folder.
 
 ## Other rules
 - A span is overlong when it's more than 5 threads or passes, unless its strip sets another limit.
@@ -33,17 +40,26 @@ None.
 - A thread or a pass that the pattern never binds is warned of even if it's shorter than the limit.
 - Lifting a frame that has no thread in that strip is a mistake in the design.
 - Strips and yarns that the cloth doesn't use get no warnings, instructions or totals.
-- All the pieces of one strip are woven end to end on one warp, so its loom waste is counted once.
-  Nothing is allowed for seams, hems or shrinking.
+- A strip's pieces, from all copies, are woven end to end on the fewest warps that fit, as evenly as
+  possible, longer warps first. No piece is split, and each warp pays one loom waste. Nothing is
+  allowed for seams, hems or shrinking.
+- Warps are filled with all the pieces of one mark and then the next, in the order that the marks
+  first appear in the cloth. Two offsets are two marks, even if they give the same pattern.
+- `copies = 1` is an order too, so it prints ORDER, and "Sew 1 cloth." Counts of pieces have commas,
+  and the numbers of warps don't.
+- The weft is rounded up to a centimeter for each cloth, and cones are bought to cover that.
+- Any supply asks for TO BUY, even one for a yarn that the cloth doesn't use. A name that `let` gave
+  to a yarn can't have a supply.
+- It's a mistake if a printed count, cost or length in cm would pass 10^18, even in "all yarns".
 - All the strips of a cloth have the same threads and passes to the centimeter.
 - `Band` and `band` are two strips. Some disks ignore capitals, so the close-up of whichever comes
   later in the cloth is numbered, as in strip-band-2.png, on every disk.
 - A close-up has square crossings, and shows the strip with no offset. It has no greatest length
   short of PNG's, because it has to show every loose span.
 - Without `--zoom`, a crossing's shorter side is 2 pixels, or more in a small sample.
-- No number, sequence or side of a picture can be over 2,147,483,647, which is the most that PNG
-  allows. Below that, only memory and time limit a design's size. Take-up is at most 100%, and
-  brackets nest less than 500 deep.
+- No number in a design, length in cm, sequence or side of a picture can be over 2,147,483,647, which
+  is the most that PNG allows. Below that, only memory and time limit a cloth's size. Take-up is at
+  most 100%, and brackets nest less than 500 deep.
 - Nothing is saved if the design has a mistake, or would be overwritten. Each file is replaced whole.
   Until all the pictures are saved, instructions.txt only says UNFINISHED, so that's what a full disk
   or a power cut leaves. Two runs into one folder take turns, if its disk has locks. In one
