@@ -54,7 +54,7 @@ or saved. It exits with 101 if it can't print, and with 102 if a design is too l
 
     cloth {
       strips = (zigzag zigzag@24)*4       // every other piece starts 24 passes in
-      length = 30 cm                      // or, say, 480 passes
+      length = 30 cm                      // or, say, 2 m or 480 passes
       threads_per_cm = 16
       passes_per_cm = 16
       take_up = 10%                       // yarn used in bending (10% if it's left out)
@@ -62,7 +62,8 @@ or saved. It exits with 101 if it can't print, and with 102 if a design is too l
     }
 
 Define a name before you use it, and put the cloth last. Numbers are whole, and names may have
-accents, as in `ẹ̀tù`. A sequence ends with its line, unless it's inside brackets.
+accents, as in `ẹ̀tù`. A sequence ends with its line, unless it's inside brackets. Any length may be
+in `cm` or `m`, up to 2,147,483,647 cm.
 
 The longer of `warp` and `threading` sets a strip's width. The other repeats across it, and has to
 go into it exactly, so a miscount is caught. `weft` and `lifts` each repeat for the cloth's length.

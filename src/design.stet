@@ -1,6 +1,8 @@
 // Reads a design: its yarns, sequences and strips, and last the cloth that they make.
 import ./expressions { Function, Names, Sequence }
-import ./loom { Cloth, Color, Count, Frame, Lift, Piece, Strip, Yarn, YarnId, max_count }
+import ./loom {
+  Centimeters, Cloth, Color, Count, Frame, Lift, Piece, Strip, Yarn, YarnId, max_count,
+}
 import ./reader { Reader }
 
 const default_longest_span = 5
@@ -167,10 +169,7 @@ fn read_cloth(edit input: Reader, names: Names, yarns: [Yarn], start: Size) -> C
         take_up = input.number("a percentage", 0, 100)
         input.need("%")
       }
-      :loom_waste => {
-        loom_waste = input.number("a length", 0, max_count)
-        input.need("cm")
-      }
+      :loom_waste => loom_waste = read_centimeters(edit input, 0)
     }
 
     input.end_line()
@@ -202,8 +201,23 @@ fn read_pieces(edit input: Reader, names: Names) -> List<Piece> {
 }
 
 fn read_length(edit input: Reader) -> Length {
+  start = input.position()
   count = input.number("a length", 1, max_count)
-  if input.eat("cm") { return :cm(count) }
   if input.eat("passes") { return :passes(count) }
-  fail input.expected("cm or passes")
+  :cm(read_unit(edit input, start, count) else fail input.expected("cm, m or passes"))
+}
+
+fn read_centimeters(edit input: Reader, shortest: Centimeters) -> Centimeters {
+  start = input.position()
+  count = input.number("a length", shortest, max_count)
+  read_unit(edit input, start, count) else fail input.expected("cm or m")
+}
+
+// Reads cm or m, if one comes next, and returns `count` of them in centimeters.
+fn read_unit(edit input: Reader, start: Size, count: Centimeters) -> Centimeters? {
+  if input.eat("cm") { return count }
+  if not input.eat("m") { return none }
+  cm = Centimeters.of(count * 100)
+    else fail input.error_at(start, "a length can't be over {max_count.with_commas()} cm")
+  cm
 }

@@ -86,10 +86,22 @@ test "mistakes in the cloth" {
   expect problem("{key} =", "//") == "12: the cloth has no {key}"
   expect problem("  length", "take_up = 100%\nlength") == "none"
   expect problem("  length", "take_up = 101%\nlength") == "14: a percentage has to be from 0 to 100"
-  expect problem("2 cm", "2.5 cm") == "14: expected cm or passes, but found '.'"
+  expect problem("2 cm", "2.5 cm") == "14: expected cm, m or passes, but found '.'"
   expect problem("2 cm", "2000000000 cm")
     == "12: this comes to 10000000000 passes, and a picture can only show 2147483647"
   expect problem("band@-3", "cream") == "13: expected strips, but item 2 is a yarn"
+}
+
+test "a length may be in meters, up to the same number of centimeters" {
+  expect parse(sample.replace("2 cm", "3 m")) == parse(sample.replace("2 cm", "300 cm"))
+  expect parse(sample.replace("  length", "loom_waste = 21474836m\nlength")).loom_waste
+    == 2_147_483_600
+  expect problem("  length", "loom_waste = 21474837 m\nlength")
+    == "14: a length can't be over 2,147,483,647 cm"
+  expect problem("2 cm", "21474837 m") == "14: a length can't be over 2,147,483,647 cm"
+  expect problem("  length", "loom_waste = 5 passes\nlength")
+    == "14: expected cm or m, but found 'p'"
+  expect problem("2 cm", "20 mm") == "14: expected the end of the line, but found 'm'"
 }
 
 test "a cloth that's too wide for a picture is refused" {
