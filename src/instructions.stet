@@ -3,8 +3,8 @@
 import unicode
 import ./folding
 import ./loom { Cloth, Count, Frame, Pass, Piece, Strip, YarnId }
+import ./warps
 import ./wording
-import ./yarn
 
 // These keep the rows of a table, and their lines, short enough to follow.
 const items_per_row = 32
@@ -34,9 +34,9 @@ pub fn write(cloth: Cloth, close_ups: [Text]) -> Text {
 fn strip_section(cloth: Cloth, strip: Frozen<Strip>, close_up: Str) -> Text {
   proved require cloth.pieces.any(piece => piece.strip == strip)
 
-  counts = count_by_offset(cloth, strip)
-  pieces = counts.values().sum()
-  warp_length = wording.meters(yarn.warp_to_wind(cloth, strip))
+  warp = warps.plan(cloth, strip)[0]
+  pieces = warp.lots.sum(lot => lot.pieces)
+  warp_length = wording.meters(warps.length_cm(cloth, warp))
   width = wording.centimeters(strip.threads.size, cloth.threads_per_cm)
   colors = strip.threads.map(thread => thread.yarn)
   frames = strip.threads.map(thread => thread.frame)
@@ -50,30 +50,11 @@ fn strip_section(cloth: Cloth, strip: Frozen<Strip>, close_up: Str) -> Text {
     {table("threads", "colors", colors, threads_per_line, line => color_line(cloth, line))}
     {table("threads", "frames", frames, threads_per_line, frame_line)}
     """
-  for offset, count in counts {
-    section.add("\n" + piece_section(cloth, Piece { strip, offset }, count))
+  for lot in warps.lots(cloth, strip) {
+    section.add("\n" + piece_section(cloth, Piece { strip, offset: lot.offset }, lot.pieces))
   }
 
   section
-}
-
-// How many pieces of a strip to weave at each offset.
-fn count_by_offset(cloth: Cloth, strip: Frozen<Strip>) -> Map<loom.Offset, Int> {
-  proved require cloth.pieces.any(piece => piece.strip == strip)
-  claim every offset: loom.Offset {
-    (result.get(offset) else 0)
-      == cloth.pieces.count(piece => piece.strip == strip and piece.offset == offset)
-  }
-
-  claim every _, count in result { count > 0 }
-  claim result.values().sum() == cloth.pieces.count(piece => piece.strip == strip)
-
-  var counts = Map<loom.Offset, Int>()
-  for piece in cloth.pieces {
-    if piece.strip.name == strip.name { counts.increment(piece.offset) }
-  }
-
-  counts
 }
 
 fn piece_section(cloth: Cloth, piece: Piece, count: Int) -> Text {

@@ -39,6 +39,9 @@ pub data Strip {
 // One length of a strip, which begins `offset` passes into the strip's pattern.
 pub data Piece { strip: Frozen<Strip>, offset: Offset }
 
+// How many cloths to weave, and the longest that a warp may be with its loom waste.
+pub data Order { copies: Count, longest_warp: Centimeters? }
+
 // `pieces` are sewn side by side, from the left, and each is `length` passes long.
 pub type Cloth {
   pub yarns: List<Yarn>,
@@ -48,6 +51,7 @@ pub type Cloth {
   pub passes_per_cm: Count,
   pub take_up: Percent,         // the extra yarn that's used in bending over and under
   pub loom_waste: Centimeters,  // the part of each warp thread that can't be woven
+  pub order: Order? = none,     // none if the design has neither of its settings
 } where pieces.size > 0
   claim has_unique_names(@pieces)
 
@@ -132,6 +136,21 @@ pub fn Pass.top_yarn(self, thread: Thread) -> YarnId {
   claim if every frame in @lift { frame != thread.frame } { result == @yarn }
 
   if @lift.has(thread.frame) { thread.yarn } else { @yarn }
+}
+
+pub fn Cloth.copies(self) -> Count { @order?.copies else 1 }
+
+pub fn Cloth.longest_warp(self) -> Centimeters? { (try @order).longest_warp }
+
+// The length of warp that one piece uses up.
+pub fn Cloth.piece_cm(self) -> Int { @with_take_up(@length, @passes_per_cm) }
+
+// The length of a yarn that makes this many crossings, rounded up to whole centimeters.
+pub fn Cloth.with_take_up(self, crossings: Int, per_cm: Count) -> Int {
+  claim (result - 1) * per_cm * 100 < crossings * (100 + @take_up) <= result * per_cm * 100
+
+  crossings.mul_div(100 + @take_up, 100 * per_cm, :ceiling)
+    else panic("even twice the crossings of the largest cloth fit in an Int")
 }
 
 // How many threads wide these pieces are together.

@@ -9,6 +9,7 @@ import ./instructions
 import ./loom
 import ./picture
 import ./report
+import ./wording
 
 const sheet_name = "instructions.txt"
 const unfinished_note = "UNFINISHED: not all of this folder's files were saved. Run weave again.\n"
@@ -78,6 +79,13 @@ fn close_up_name(strip_name: Str, earlier: [Output]) -> Text {
   }
 
   name
+}
+
+// What to print, and the weavers' instructions.
+fn write_up(cloth: loom.Cloth, drawn: [Output]) -> (Text, Text) {
+  summary = report.summary(cloth)
+  sheet = summary + "\n" + instructions.write(cloth, drawn[1..].map(file => file.0))
+  (summary, sheet)
 }
 
 // Of the names in a folder, those that could pass for a close-up, but weren't saved with the cloth.
@@ -154,8 +162,10 @@ fn main() -> u8 {
     return complain(1, "the picture would be too large for a PNG file")
   }
 
-  summary = report.summary(cloth)
-  sheet = summary + "\n" + instructions.write(cloth, drawn[1..].map(file => file.0))
+  (summary, sheet) = write_up(cloth, drawn) catch wording.TooMuch(_) {
+    return complain(1, "a count, a cost or a length in cm would be over 10^18")
+  }
+
   notes = save_all(drawn, sheet, options.folder.path(), options.design.path()) catch e {
     return match e {
       WouldReplaceDesign(_) =>

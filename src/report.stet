@@ -43,8 +43,8 @@ fn yarn_section(cloth: Cloth) -> Text {
 fn yarn_row(name: Str, need: yarn.Need) -> List<Text> {
   [
     "  {name}",
-    need.threads.with_commas(),
-    need.passes.with_commas(),
+    wording.figure(need.threads),
+    wording.figure(need.passes),
     wording.meters(need.warp_cm),
     wording.meters(need.weft_cm),
     wording.meters(need.warp_cm + need.weft_cm),

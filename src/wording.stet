@@ -3,6 +3,20 @@ import ./loom { Count, Lift }
 
 type Meters = Decimal(2)
 
+const max_figure = 1_000_000_000_000_000_000
+
+pub data TooMuch {}
+
+// Each count, cost and length that grows with an order comes through here to be printed.
+fn printable(number: i128) -> Int {
+  claim if number > 10.pow(18) { fails } else { succeeds and result == number }
+
+  if number > max_figure { fail TooMuch {} }
+  Int(number)
+}
+
+pub fn figure(number: i128) -> Text { printable(number).with_commas() }
+
 // A position or a range of them, counted from 1, such as 7 or 7-12.
 pub fn range(start: Size, length: Size) -> Text {
   if length == 1 { "{start + 1}" } else { "{start + 1}-{start + length}" }
@@ -22,8 +36,12 @@ pub fn centimeters(count: Count, per_cm: Count) -> Text {
   "{(millimeters / 10).with_commas()}.{millimeters % 10} cm"
 }
 
-pub fn meters(cm: Int) -> Text { "{Meters.units(cm).text().with_commas()} m" }
+pub fn meters(cm: i128) -> Text { "{Meters.units(printable(cm)).text().with_commas()} m" }
 
 expect meters(123_405) == "1,234.05 m"
+expect meters(max_figure) == "10,000,000,000,000,000.00 m"
+expect figure(max_figure) == "1,000,000,000,000,000,000"
+expect meters(max_figure + 1) fails TooMuch {}
+expect figure(max_figure + 1) fails TooMuch {}
 expect range(6, 1) == "7" and range(6, 6) == "7-12"
 expect centimeters(100, 24) == "4.2 cm" and centimeters(1, 3) == "0.3 cm"

@@ -1,27 +1,30 @@
-// Works out how much yarn a cloth takes. All the pieces of one strip are woven end to end on one
-// warp, so its loom waste is paid once. Lengths are rounded up to whole centimeters.
+// Works out how much yarn an order takes.
 import ./loom { Cloth, Count, Piece, Strip, YarnId }
+import ./warps { warps_of, wound_cm }
 
-// What a cloth takes of one yarn. `threads` and `passes` are counted over all its pieces.
-pub data Need { threads: Int, passes: Int, warp_cm: Int, weft_cm: Int }
+// What an order takes of one yarn. `threads` and `passes` are counted over all its pieces.
+pub data Need { threads: i128, passes: i128, warp_cm: i128, weft_cm: i128 }
 
 pub fn need(cloth: Cloth, yarn: YarnId) -> Need {
-  claim result.threads == cloth.pieces.sum(piece => threads_of(piece.strip, yarn))
-  claim result.passes == cloth.pieces.sum(piece => passes_of(piece, cloth.length, yarn))
+  require warps.piece_fits(cloth)
+
+  spec copies = cloth.copies()
+  claim result.threads == copies * cloth.pieces.sum(piece => threads_of(piece.strip, yarn))
+  claim result.passes == copies * cloth.pieces.sum(piece => passes_of(piece, cloth.length, yarn))
 
   // The weaver never runs short of warp, even after the loom has taken its waste.
   claim (result.warp_cm - waste_of(cloth, yarn)) * cloth.passes_per_cm * 100
     >= result.threads * cloth.length * (100 + cloth.take_up)
 
   // Nor of weft, which crosses the whole width of its piece on each pass.
-  spec crossings =
-    cloth.pieces.sum(piece => passes_of(piece, cloth.length, yarn) * piece.strip.threads.size)
+  spec crossings = copies
+    * cloth.pieces.sum(piece => passes_of(piece, cloth.length, yarn) * piece.strip.threads.size)
   claim result.weft_cm * cloth.threads_per_cm * 100 >= crossings * (100 + cloth.take_up)
 
-  // Rounding adds less than a centimeter to each thread of a piece, and to the weft as a whole.
+  // Rounding adds less than a centimeter to each thread of a piece, and to each cloth's weft.
   claim (result.warp_cm - waste_of(cloth, yarn) - result.threads) * cloth.passes_per_cm * 100
     <= result.threads * cloth.length * (100 + cloth.take_up)
-  claim (result.weft_cm - 1) * cloth.threads_per_cm * 100 < crossings * (100 + cloth.take_up)
+  claim (result.weft_cm - copies) * cloth.threads_per_cm * 100 < crossings * (100 + cloth.take_up)
 
   // The warp to buy is just what the weavers are told to wind.
   claim result.warp_cm
@@ -37,38 +40,15 @@ pub fn need(cloth: Cloth, yarn: YarnId) -> Need {
     crossed += piece_passes * piece.strip.threads.size
   }
 
-  waste = cloth.strips().sum(strip => count_threads(strip, yarn)) * cloth.loom_waste
+  copies: i128 = cloth.copies()
+  wound_threads =
+    cloth.strips().sum(strip => count_threads(strip, yarn) * warps.count(cloth, strip))
   Need {
-    threads,
-    passes,
-    warp_cm: threads * piece_warp_cm(cloth) + waste,
-    weft_cm: with_take_up(cloth, crossed, cloth.threads_per_cm),
+    threads: copies * threads,
+    passes: copies * passes,
+    warp_cm: copies * threads * cloth.piece_cm() + i128(wound_threads) * cloth.loom_waste,
+    weft_cm: copies * cloth.with_take_up(crossed, cloth.threads_per_cm),
   }
-}
-
-// How long each thread of a strip's warp has to be wound.
-pub fn warp_to_wind(cloth: Cloth, strip: Frozen<Strip>) -> Int {
-  proved require cloth.pieces.any(piece => piece.strip == strip)
-  claim result == wound_cm(cloth, strip)
-
-  // After the loom's waste, it's enough for all the strip's pieces, with under a centimeter to
-  // spare for each.
-  spec pieces = pieces_of(cloth, strip)
-  spec needed = pieces * cloth.length * (100 + cloth.take_up)
-  claim (result - cloth.loom_waste) * cloth.passes_per_cm * 100 >= needed
-  claim (result - cloth.loom_waste - pieces) * cloth.passes_per_cm * 100 < needed
-
-  pieces = cloth.pieces.count(piece => piece.strip.name == strip.name)
-  pieces * piece_warp_cm(cloth) + cloth.loom_waste
-}
-
-spec fn wound_cm(cloth: Cloth, strip: Frozen<Strip>) -> Int {
-  piece_cm = (cloth.length * (100 + cloth.take_up)).ceil_div(100 * cloth.passes_per_cm)
-  pieces_of(cloth, strip) * piece_cm + cloth.loom_waste
-}
-
-spec fn pieces_of(cloth: Cloth, strip: Frozen<Strip>) -> Int {
-  cloth.pieces.count(piece => piece.strip == strip)
 }
 
 spec fn threads_of(strip: Strip, yarn: YarnId) -> Int {
@@ -81,7 +61,7 @@ spec fn passes_of(piece: Piece, length: Count, yarn: YarnId) -> Int {
 }
 
 spec fn waste_of(cloth: Cloth, yarn: YarnId) -> Int {
-  cloth.strips().sum(strip => threads_of(strip, yarn)) * cloth.loom_waste
+  cloth.strips().sum(strip => threads_of(strip, yarn) * warps_of(cloth, strip)) * cloth.loom_waste
 }
 
 fn count_threads(strip: Strip, yarn: YarnId) -> Int {
@@ -97,17 +77,6 @@ fn count_passes(piece: Piece, length: Count, yarn: YarnId) -> Int {
   }
 
   count
-}
-
-// The length of warp that one piece uses up.
-fn piece_warp_cm(cloth: Cloth) -> Int { with_take_up(cloth, cloth.length, cloth.passes_per_cm) }
-
-// The length of a yarn that makes this many crossings.
-fn with_take_up(cloth: Cloth, crossings: Int, per_cm: Count) -> Int {
-  claim (result - 1) * per_cm * 100 < crossings * (100 + cloth.take_up) <= result * per_cm * 100
-
-  crossings.mul_div(100 + cloth.take_up, 100 * per_cm, :ceiling)
-    else panic("even twice the crossings of the largest cloth fit in an Int")
 }
 
 // Counting a yarn's threads strip by strip comes to the same as counting them piece by piece.
@@ -135,16 +104,16 @@ proof fn warps_add_up(cloth: Cloth, strips: [Frozen<Strip>], yarn: YarnId) {
 
   spec piece_cm = (cloth.length * (100 + cloth.take_up)).ceil_div(100 * cloth.passes_per_cm)
   claim strips.sum(strip => threads_of(strip, yarn) * wound_cm(cloth, strip))
-    == cloth.pieces.sum(piece => threads_of(piece.strip, yarn)) * piece_cm
-      + strips.sum(strip => threads_of(strip, yarn)) * cloth.loom_waste
+    == cloth.copies() * cloth.pieces.sum(piece => threads_of(piece.strip, yarn)) * piece_cm
+      + strips.sum(strip => threads_of(strip, yarn) * warps_of(cloth, strip)) * cloth.loom_waste
 
   threads_add_up(cloth.pieces, strips, yarn)
   sum_in_parts(
     strips,
     strip => threads_of(strip, yarn) * wound_cm(cloth, strip),
-    strip => threads_of(strip, yarn) * pieces_of(cloth, strip),
-    piece_cm,
-    strip => threads_of(strip, yarn),
+    strip => threads_of(strip, yarn) * cloth.pieces.count(piece => piece.strip == strip),
+    cloth.copies() * piece_cm,
+    strip => threads_of(strip, yarn) * warps_of(cloth, strip),
     cloth.loom_waste,
   )
 }

@@ -41,7 +41,35 @@ test "totals that were worked out by hand" {
 
 test "a warp is wound for all its pieces, with one loom waste" {
   cloth = sample()
-  expect cloth.strips().map(strip => warp_to_wind(cloth, strip)) == [2 * 4 + 30, 4 + 30]
+  expect warp_lengths(cloth) == [(1, 2 * 4 + 30), (1, 4 + 30)]
+}
+
+// How many warps each batch has, and their length, strip by strip.
+fn warp_lengths(cloth: Cloth) -> List<(Int, Int)> {
+  batches = cloth.strips().flat_map(strip => warps.plan(cloth, strip))
+  batches.map(batch => (batch.warps, Int(warps.length_cm(cloth, batch))))
+}
+
+fn order_of(copies: Count, longest_warp: loom.Centimeters?) -> Cloth {
+  var cloth = sample()
+  cloth.order = loom.Order { copies, longest_warp }
+  cloth
+}
+
+// Five cloths take 5 wide, 5 wide@3 and 5 narrow.
+test "an order goes on the fewest warps that fit" {
+  expect warp_lengths(order_of(5, none)) == [(1, 70), (1, 50)]
+  expect warp_lengths(order_of(5, 70)) == [(1, 70), (1, 50)]
+  expect warp_lengths(order_of(5, 69)) == [(1, 50), (1, 50), (1, 50)]
+  expect warp_lengths(order_of(5, 49)) == [(1, 46), (1, 42), (1, 42), (1, 42), (1, 38)]
+  expect warp_lengths(order_of(5, 34)) == [(5, 34), (5, 34), (5, 34)]
+  expect not warps.piece_fits(order_of(5, 33))
+}
+
+test "an order pays the loom waste for each warp, and not for each cloth" {
+  expect need(order_of(5, none), 0)
+    == Need { threads: 60, passes: 75, warp_cm: 6 * 70, weft_cm: 5 * 36 }
+  expect need(order_of(5, 49), 1).warp_cm == 2 * (46 + 42 + 42) + 2 * (42 + 38)
 }
 
 test "lengths are rounded up" {

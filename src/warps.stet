@@ -1,0 +1,124 @@
+// Plans the warps for an order. A strip's pieces, from all the copies, are woven end to end on the
+// fewest warps that fit, and each warp pays one loom waste.
+import ./loom { Cloth, Offset, Strip }
+import ./sharing { Batch, Lot, carried, marked, pieces_in }
+
+// How many pieces of a strip the whole order needs.
+pub spec fn pieces_of(cloth: Cloth, strip: Frozen<Strip>) -> Int {
+  cloth.copies() * cloth.pieces.count(piece => piece.strip == strip)
+}
+
+// How many of those have one mark.
+spec fn pieces_at(cloth: Cloth, strip: Frozen<Strip>, offset: Offset) -> Int {
+  cloth.copies() * cloth.pieces.count(piece => piece.strip == strip and piece.offset == offset)
+}
+
+// The length of a warp that carries this many pieces.
+pub spec fn length_for(cloth: Cloth, pieces: Int) -> Int {
+  pieces * (cloth.length * (100 + cloth.take_up)).ceil_div(100 * cloth.passes_per_cm)
+    + cloth.loom_waste
+}
+
+// The length of all of a strip's warps together.
+pub spec fn wound_cm(cloth: Cloth, strip: Frozen<Strip>) -> Int {
+  length_for(cloth, pieces_of(cloth, strip)) + (warps_of(cloth, strip) - 1) * cloth.loom_waste
+}
+
+pub spec fn warps_of(cloth: Cloth, strip: Frozen<Strip>) -> Int {
+  longest = cloth.longest_warp() else return 1
+  piece_cm = (cloth.length * (100 + cloth.take_up)).ceil_div(100 * cloth.passes_per_cm)
+  pieces_of(cloth, strip).ceil_div(max(1, (longest - cloth.loom_waste) / piece_cm))
+}
+
+// Whether the longest warp has room for one piece and its waste.
+pub fn piece_fits(cloth: Cloth) -> Bool {
+  claim result
+    == (cloth.longest_warp() is none
+      or cloth.longest_warp() is some(longest) and length_for(cloth, 1) <= longest)
+
+  longest = cloth.longest_warp() else return true
+  cloth.piece_cm() + cloth.loom_waste <= longest
+}
+
+// The warps to wind for a strip, in the order that they're numbered.
+pub fn plan(cloth: Cloth, strip: Frozen<Strip>) -> List<Batch> {
+  require piece_fits(cloth)
+  proved require cloth.pieces.any(piece => piece.strip == strip)
+
+  // They carry exactly the pieces that the order needs, mark by mark.
+  claim every offset: Offset { carried(result, offset) == pieces_at(cloth, strip, offset) }
+
+  // None is too long.
+  claim if cloth.longest_warp() is some(longest) {
+    every batch in result { length_for(cloth, pieces_in(batch.lots)) <= longest }
+  }
+
+  // With a warp fewer, there'd be none, or the fullest would be too long.
+  spec fewer = result.sum(batch => batch.warps) - 1
+  claim fewer == 0
+    or fewer > 0
+      and cloth.longest_warp() is some(longest)
+      and length_for(cloth, pieces_of(cloth, strip).ceil_div(fewer)) > longest
+
+  // Together they're the length that the yarn is bought for.
+  claim result.sum(batch => batch.warps * length_for(cloth, pieces_in(batch.lots)))
+    == wound_cm(cloth, strip)
+
+  sharing.share_out(lots(cloth, strip), count(cloth, strip))
+}
+
+// How many warps a strip takes.
+pub fn count(cloth: Cloth, strip: Frozen<Strip>) -> Int {
+  require piece_fits(cloth)
+  proved require cloth.pieces.any(piece => piece.strip == strip)
+  claim result == warps_of(cloth, strip)
+
+  longest = cloth.longest_warp() else return 1
+  pieces = cloth.copies() * cloth.pieces.count(piece => piece.strip.name == strip.name)
+  pieces.ceil_div((longest - cloth.loom_waste) / cloth.piece_cm())
+}
+
+// How long each thread of one of these warps has to be wound.
+pub fn length_cm(cloth: Cloth, batch: Batch) -> i128 {
+  spec pieces = pieces_in(batch.lots)
+  claim result == length_for(cloth, pieces)
+
+  // After the loom's waste, it's enough for all its pieces, with under a centimeter to spare for
+  // each.
+  spec needed = pieces * cloth.length * (100 + cloth.take_up)
+  claim (result - cloth.loom_waste) * cloth.passes_per_cm * 100 >= needed
+  claim pieces == 0 or (result - cloth.loom_waste - pieces) * cloth.passes_per_cm * 100 < needed
+
+  i128(batch.lots.sum(lot => lot.pieces)) * cloth.piece_cm() + cloth.loom_waste
+}
+
+// How many pieces of a strip to weave at each offset, in the order that the cloth first has them.
+pub fn lots(cloth: Cloth, strip: Frozen<Strip>) -> List<Lot> {
+  proved require cloth.pieces.any(piece => piece.strip == strip)
+  claim every offset: Offset { marked(result, offset) == pieces_at(cloth, strip, offset) }
+  claim result.all_distinct(lot => lot.offset)
+  claim pieces_in(result) == pieces_of(cloth, strip)
+
+  count_by_offset(cloth, strip)
+    .entry_list()
+    .map(entry => Lot { offset: entry.key, pieces: entry.value * cloth.copies() })
+}
+
+// How many pieces of a strip one cloth has at each offset.
+fn count_by_offset(cloth: Cloth, strip: Frozen<Strip>) -> Map<Offset, Int> {
+  proved require cloth.pieces.any(piece => piece.strip == strip)
+  claim every offset: Offset {
+    (result.get(offset) else 0)
+      == cloth.pieces.count(piece => piece.strip == strip and piece.offset == offset)
+  }
+
+  claim every _, count in result { count > 0 }
+  claim result.values().sum() == cloth.pieces.count(piece => piece.strip == strip)
+
+  var counts = Map<Offset, Int>()
+  for piece in cloth.pieces {
+    if piece.strip.name == strip.name { counts.increment(piece.offset) }
+  }
+
+  counts
+}
