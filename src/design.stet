@@ -1,16 +1,27 @@
 // Reads a design: its yarns, sequences and strips, and last the cloth that they make.
 import ./expressions { Function, Names, Sequence }
 import ./loom {
-  Centimeters, Cloth, Color, Count, Frame, Lift, Piece, Strip, Yarn, YarnId, max_count,
+  Centimeters, Cloth, Color, Count, Frame, Lift, Order, Piece, Strip, Yarn, YarnId, max_count,
 }
 import ./reader { Reader }
+import ./warps
 
 const default_longest_span = 5
 const default_take_up = 10
 const default_loom_waste = 50
 
 type StripKey = warp | threading | weft | lifts | longest_span
-type ClothKey = strips | length | threads_per_cm | passes_per_cm | take_up | loom_waste
+
+type ClothKey =
+  | strips
+  | length
+  | threads_per_cm
+  | passes_per_cm
+  | take_up
+  | loom_waste
+  | copies
+  | longest_warp
+
 type Length = cm(Count) | passes(Count)
 
 pub fn parse(source: Str) -> Cloth {
@@ -158,6 +169,7 @@ fn read_cloth(edit input: Reader, names: Names, yarns: [Yarn], start: Size) -> C
 
   var pieces = List<Piece>(), length = Length.passes(1), threads_per_cm = 1, passes_per_cm = 1
   var take_up = default_take_up, loom_waste = default_loom_waste, seen = Set<Text>()
+  var order = Order { copies: 1, longest_warp: none }
   input.need("\{")
   while read_key(edit input, edit seen, ClothKey.all, key => key.name) is some(key) {
     match key {
@@ -170,6 +182,8 @@ fn read_cloth(edit input: Reader, names: Names, yarns: [Yarn], start: Size) -> C
         input.need("%")
       }
       :loom_waste => loom_waste = read_centimeters(edit input, 0)
+      :copies => order.copies = input.number("a number of copies", 1, max_count)
+      :longest_warp => order.longest_warp = read_centimeters(edit input, 0)
     }
 
     input.end_line()
@@ -184,8 +198,17 @@ fn read_cloth(edit input: Reader, names: Names, yarns: [Yarn], start: Size) -> C
     :passes(count) => count
   }
 
-  cloth = Cloth(yarns, pieces, passes, threads_per_cm, passes_per_cm, take_up, loom_waste)
+  var cloth = Cloth(yarns, pieces, passes, threads_per_cm, passes_per_cm, take_up, loom_waste)
   _ = expressions.checked_size(input, start, cloth.width(), "threads")
+  if seen.has("copies") or seen.has("longest_warp") { cloth.order = order }
+  if not warps.piece_fits(cloth) {
+    needed = (cloth.piece_cm() + loom_waste).with_commas()
+    fail input.error_at(
+      start,
+      "longest_warp is too short: one piece and its loom waste take {needed} cm",
+    )
+  }
+
   cloth
 }
 

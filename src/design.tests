@@ -104,6 +104,14 @@ test "a length may be in meters, up to the same number of centimeters" {
   expect problem("2 cm", "20 mm") == "14: expected the end of the line, but found 'm'"
 }
 
+test "mistakes in an order" {
+  expect problem("  length", "copies = 0\nlength")
+    == "14: a number of copies has to be from 1 to 2,147,483,647"
+  expect problem("  length", "longest_warp = 53 cm\nlength") == "none"
+  expect problem("  length", "longest_warp = {each(0, 50, 52)} cm\nlength")
+    == "12: longest_warp is too short: one piece and its loom waste take 53 cm"
+}
+
 test "a cloth that's too wide for a picture is refused" {
   expect parse(
     sample.replace("= plain\n", "= plain*32768\n").replace("band@-3", "band*32767")

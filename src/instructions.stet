@@ -34,16 +34,13 @@ pub fn write(cloth: Cloth, close_ups: [Text]) -> Text {
 fn strip_section(cloth: Cloth, strip: Frozen<Strip>, close_up: Str) -> Text {
   proved require cloth.pieces.any(piece => piece.strip == strip)
 
-  warp = warps.plan(cloth, strip)[0]
-  pieces = warp.lots.sum(lot => lot.pieces)
-  warp_length = wording.meters(warps.length_cm(cloth, warp))
   width = wording.centimeters(strip.threads.size, cloth.threads_per_cm)
   colors = strip.threads.map(thread => thread.yarn)
   frames = strip.threads.map(thread => thread.frame)
   var section = """
     STRIP {strip.name}
       Its close-up is {close_up}.
-      Wind {wording.threads(strip.threads.size)}, each {warp_length} long, for {wording.pieces(pieces)}.
+    {winding_lines(cloth, strip).join("\n")}
       Set them at {cloth.threads_per_cm} to the cm, which makes the strip {width} wide.
       Beat {wording.passes(cloth.passes_per_cm)} to the cm.
 
@@ -55,6 +52,27 @@ fn strip_section(cloth: Cloth, strip: Frozen<Strip>, close_up: Str) -> Text {
   }
 
   section
+}
+
+// Without an order, a strip has just one warp, which needs no number.
+fn winding_lines(cloth: Cloth, strip: Frozen<Strip>) -> List<Text> {
+  proved require cloth.pieces.any(piece => piece.strip == strip)
+
+  var lines = List<Text>(), earlier = 0
+  for batch in warps.plan(cloth, strip) {
+    length = wording.meters(warps.length_cm(cloth, batch))
+    threads = "{wording.threads(strip.threads.size)}, each {length} long"
+    if cloth.order is none {
+      lines.push("  Wind {threads}, for {wording.pieces(batch.lots.sum(lot => lot.pieces))}.")
+    } else {
+      which = (if batch.warps > 1 { "each of " } else { "" }) + wording.warps(earlier, batch.warps)
+      lines.push("  For {which}, wind {threads}, and weave {wording.load(strip, batch.lots)}.")
+    }
+
+    earlier += batch.warps
+  }
+
+  lines
 }
 
 fn piece_section(cloth: Cloth, piece: Piece, count: Int) -> Text {
@@ -113,12 +131,13 @@ fn pass_line(cloth: Cloth, passes: [Pass]) -> Text {
 }
 
 fn sewing_section(cloth: Cloth) -> Text {
-  var section = "SEWING\n  Lay the pieces face up, their starts level and away from you. Join them from the left:\n"
+  var section = "SEWING\n"
+  if cloth.order is some(order) { section.add("  Sew {wording.cloths(order.copies)}.\n") }
+  section.add(
+    "  Lay the pieces face up, their starts level and away from you. Join them from the left:\n"
+  )
   for at, piece in cloth.pieces { section.add("    {at + 1}. {mark(piece)}\n") }
   section
 }
 
-// A piece's label, as the design would write it.
-fn mark(piece: Piece) -> Text {
-  if piece.offset == 0 { piece.strip.name } else { "{piece.strip.name}@{piece.offset}" }
-}
+fn mark(piece: Piece) -> Text { wording.mark(piece.strip, piece.offset) }

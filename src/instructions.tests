@@ -102,3 +102,29 @@ test "the WEAVING part ends by telling her to catch the edge thread" {
   expect weaving.lines().last()
     == "  On every pass, take the weft round the edge thread, by hand wherever the lifts would miss it."
 }
+
+// The lines of the sheet that differ from those for one cloth, once the cloth has these settings.
+fn lines_for_order(settings: Str) -> List<Text> {
+  plain = write(design.parse(source), ["strip-band.png"])
+  sheet = write(design.parse(source.replace("length", "{settings}\nlength")), ["strip-band.png"])
+  expect not sheet.contains("Wind") and sheet.contains("\nSEWING\n  Sew ")
+  sheet.lines().filter(line => not plain.lines().has(line)).map(line => copy line)
+}
+
+test "an order has a line for each of its batches of warps, and counts all its pieces" {
+  expect lines_for_order("copies = 7\nlongest_warp = 74 cm") == [
+    "  For each of warps 1-3, wind 20 threads, each 0.74 m long, and weave 4 band.",
+    "  For warp 4, wind 20 threads, each 0.68 m long, and weave 2 band + 1 band@-3.",
+    "  For each of warps 5-6, wind 20 threads, each 0.68 m long, and weave 3 band@-3.",
+    "  Weave 14 pieces of 25 passes, marked band.",
+    "  Weave 7 pieces of 25 passes, marked band@-3.",
+    "  Sew 7 cloths.",
+  ]
+}
+
+test "either setting makes an order, even of one cloth" {
+  expect lines_for_order(each("copies = 1", "longest_warp = 1 m")) == [
+    "  For warp 1, wind 20 threads, each 0.68 m long, and weave 2 band + 1 band@-3.",
+    "  Sew 1 cloth.",
+  ]
+}

@@ -3,11 +3,13 @@ import unicode
 import ./loom { Cloth, Strip }
 import ./spans { Span }
 import ./warnings { Warning }
+import ./warps
 import ./wording
 import ./yarn
 
 pub fn summary(cloth: Cloth) -> Text {
-  [size_section(cloth), yarn_section(cloth), span_section(cloth)].join("\n")
+  order = if cloth.order is none { "" } else { order_section(cloth) + "\n" }
+  "{size_section(cloth)}\n{order}{yarn_section(cloth)}\n{span_section(cloth)}"
 }
 
 fn size_section(cloth: Cloth) -> Text {
@@ -19,6 +21,22 @@ fn size_section(cloth: Cloth) -> Text {
       {wording.centimeters(cloth.length, cloth.passes_per_cm)} long, {wording.passes(cloth.length)}
 
     """
+}
+
+fn order_section(cloth: Cloth) -> Text {
+  pieces = wording.pieces(cloth.copies() * cloth.pieces.size)
+  var section = "ORDER\n  {wording.cloths(cloth.copies())}, {pieces}\n"
+  for strip in cloth.strips() {
+    var earlier = 0
+    for batch in warps.plan(cloth, strip) {
+      numbers = wording.warps(earlier, batch.warps)
+      length = wording.meters(warps.length_cm(cloth, batch))
+      section.add("  {strip.name} {numbers}: {length}, for {wording.load(strip, batch.lots)}\n")
+      earlier += batch.warps
+    }
+  }
+
+  section
 }
 
 fn yarn_section(cloth: Cloth) -> Text {

@@ -1,5 +1,6 @@
 // How sizes, positions and lifts are written for people.
-import ./loom { Count, Lift }
+import ./loom { Count, Lift, Offset, Strip }
+import ./sharing { Lot }
 
 type Meters = Decimal(2)
 
@@ -24,7 +25,25 @@ pub fn range(start: Size, length: Size) -> Text {
 
 pub fn lift(frames: Lift) -> Text { "[{frames.map(frame => "{frame}").join(" ")}]" }
 
-pub fn pieces(count: Int) -> Text { count.with_noun("piece", "pieces") }
+// A piece's label, as the design would write it.
+pub fn mark(strip: Strip, offset: Offset) -> Text {
+  if offset == 0 { strip.name } else { "{strip.name}@{offset}" }
+}
+
+// What one warp carries, such as 3 band + 10 band@4.
+pub fn load(strip: Strip, lots: [Lot]) -> Text {
+  lots.map(lot => "{figure(lot.pieces)} {mark(strip, lot.offset)}").join(" + ")
+}
+
+// The warps that come after `earlier` others, such as warp 7 or warps 7-12.
+pub fn warps(earlier: Int, count: Int) -> Text {
+  last = printable(earlier + count)
+  if count == 1 { "warp {last}" } else { "warps {earlier + 1}-{last}" }
+}
+
+pub fn cloths(count: Count) -> Text { count.with_noun("cloth", "cloths") }
+
+pub fn pieces(count: Int) -> Text { printable(count).with_noun("piece", "pieces") }
 
 pub fn threads(count: Int) -> Text { count.with_noun("thread", "threads") }
 
