@@ -1,4 +1,5 @@
-// Reads a design: its yarns, sequences and strips, and last the cloth that they make.
+// Reads a design: its yarns, supplies, sequences and strips, and last the cloth that they make.
+import ./buying { Supplies, Supply }
 import ./expressions { Function, Names, Sequence }
 import ./loom {
   Centimeters, Cloth, Color, Count, Frame, Lift, Order, Piece, Strip, Yarn, YarnId, max_count,
@@ -10,6 +11,9 @@ const default_longest_span = 5
 const default_take_up = 10
 const default_loom_waste = 50
 
+pub data Design { cloth: Cloth, supplies: Supplies }
+
+type SupplyKey = cone | price | stock
 type StripKey = warp | threading | weft | lifts | longest_span
 
 type ClothKey =
@@ -24,7 +28,7 @@ type ClothKey =
 
 type Length = cm(Count) | passes(Count)
 
-pub fn parse(source: Str) -> Cloth {
+pub fn parse(source: Str) -> Design {
   var input = Reader(source.trim_prefix("\u{feff}"))
   read_design(edit input) catch TooDeep(_) {
     position = input.position()
@@ -32,8 +36,8 @@ pub fn parse(source: Str) -> Cloth {
   }
 }
 
-fn read_design(edit input: Reader) -> Cloth {
-  var names = Map<Text, Sequence>(), yarns = List<Yarn>()
+fn read_design(edit input: Reader) -> Design {
+  var names = Map<Text, Sequence>(), yarns = List<Yarn>(), supplies = Map<YarnId, Supply>()
   loop {
     invariant expressions.is_consistent(names)
 
@@ -48,6 +52,14 @@ fn read_design(edit input: Reader) -> Cloth {
         name = read_new_name(edit input, names)
         names[name] = [:yarn(yarns.size)]
         yarns.push(Yarn { name, color: read_color(edit input) })
+      }
+      "supply" => {
+        yarn = read_supplied_yarn(edit input, names, yarns)
+        if supplies.has(yarn) {
+          fail input.error_at(start, "{yarns[yarn].name} has a supply already")
+        }
+
+        supplies[yarn] = read_supply(edit input, start)
       }
       "let" => {
         name = read_new_name(edit input, names)
@@ -64,9 +76,9 @@ fn read_design(edit input: Reader) -> Cloth {
         cloth = read_cloth(edit input, names, yarns, start)
         input.skip_blank_lines()
         if input.peek() is not none { fail input.expected("nothing after the cloth") }
-        return cloth
+        return Design { cloth, supplies }
       }
-      else => fail input.error_at(start, "expected yarn, let, strip or cloth")
+      else => fail input.error_at(start, "expected yarn, supply, let, strip or cloth")
     }
 
     input.end_line()
@@ -107,6 +119,35 @@ fn read_key<K: Copy>(
   if not seen.add(name) { fail input.error_at(start, "{name} is set twice") }
   input.need("=")
   key
+}
+
+// A name from `let` won't do, even if it stands for just one yarn.
+fn read_supplied_yarn(edit input: Reader, names: Names, yarns: [Yarn]) -> YarnId {
+  start = input.position()
+  name = input.name() else fail input.expected("a yarn's name")
+  items = names.get(name) else fail input.error_at(start, "{name} isn't defined above this line")
+  if items[0] is :yarn(yarn) and yarns[yarn].name == name { return yarn }
+  fail input.error_at(start, "{name} isn't a yarn's own name, so it can't have a supply")
+}
+
+fn read_supply(edit input: Reader, start: Size) -> Supply {
+  var supply = Supply { cone_cm: 1, price: 0, stock_cm: 0 }, seen = Set<Text>()
+  input.need("\{")
+  while read_key(edit input, edit seen, SupplyKey.all, key => key.name) is some(key) {
+    match key {
+      :cone => supply.cone_cm = read_centimeters(edit input, 1)
+      :price => supply.price = input.number("a price", 0, max_count)
+      :stock => supply.stock_cm = read_centimeters(edit input, 0)
+    }
+
+    input.end_line()
+  }
+
+  for key in ["cone", "price"] {
+    if not seen.has(key) { fail input.error_at(start, "this supply has no {key}") }
+  }
+
+  supply
 }
 
 fn read_strip(edit input: Reader, names: Names, name: Str, start: Size) -> Strip {

@@ -21,7 +21,7 @@ const sample = """
   """
 
 test "a design becomes a cloth" {
-  cloth = parse(sample)
+  cloth = parse(sample).cloth
   strip = Frozen.of(Strip {
     name: "band",
     threads: [(0, 1), (0, 2), (0, 1), (1, 2)].map(((yarn, frame)) => loom.Thread { yarn, frame }),
@@ -37,15 +37,17 @@ test "a design becomes a cloth" {
 }
 
 test "the allowances have defaults" {
-  expect parse(sample) is Cloth { take_up: 10, loom_waste: 50, .. }
-  expect parse(sample.replace("  length", "take_up = 7%\nloom_waste = 0 cm\nlength"))
+  expect parse(sample).cloth is Cloth { take_up: 10, loom_waste: 50, .. }
+  expect parse(sample.replace("  length", "take_up = 7%\nloom_waste = 0 cm\nlength")).cloth
     is Cloth { take_up: 7, loom_waste: 0, .. }
 }
 
 test "the other ways to write a design" {
-  expect parse(sample.replace("2 cm", "7 passes")).length == 7
-  expect parse(sample.replace("= plain\n", "= plain*6\n")).width() == 24
-  expect parse(sample.replace("  weft", "longest_span = 9\nweft")).pieces[0].strip.longest_span == 9
+  expect parse(sample.replace("2 cm", "7 passes")).cloth.length == 7
+  expect parse(sample.replace("= plain\n", "= plain*6\n")).cloth.width() == 24
+  expect parse(
+    sample.replace("  weft", "longest_span = 9\nweft")
+  ).cloth.pieces[0].strip.longest_span == 9
   expect parse("\u{feff}" + sample.replace("\n", "\r\n")) == parse(sample)
 }
 
@@ -61,7 +63,7 @@ test "mistakes in names and statements" {
   expect problem("let plain", "let mirror") == "3: the name mirror is taken"
   expect problem("= 1 2", "= 1 plain") == "3: plain isn't defined above this line"
   expect problem("= 1 2", "= 1, 2") == "3: expected the end of the line, but found ','"
-  expect problem("let plain", "plain") == "3: expected yarn, let, strip or cloth"
+  expect problem("let plain", "plain") == "3: expected yarn, supply, let, strip or cloth"
   expect problem("= 1 2", "= " + "[".repeat(999)) == "3: these brackets are nested too deeply"
   expect problem(sample, "") == "1: the design has to end with a cloth"
   expect problem("= 5\n}", "= 5\n}\nlet") == "18: expected nothing after the cloth, but found 'l'"
@@ -94,7 +96,7 @@ test "mistakes in the cloth" {
 
 test "a length may be in meters, up to the same number of centimeters" {
   expect parse(sample.replace("2 cm", "3 m")) == parse(sample.replace("2 cm", "300 cm"))
-  expect parse(sample.replace("  length", "loom_waste = 21474836m\nlength")).loom_waste
+  expect parse(sample.replace("  length", "loom_waste = 21474836m\nlength")).cloth.loom_waste
     == 2_147_483_600
   expect problem("  length", "loom_waste = 21474837 m\nlength")
     == "14: a length can't be over 2,147,483,647 cm"
@@ -110,6 +112,40 @@ test "mistakes in an order" {
   expect problem("  length", "longest_warp = 53 cm\nlength") == "none"
   expect problem("  length", "longest_warp = {each(0, 50, 52)} cm\nlength")
     == "12: longest_warp is too short: one piece and its loom waste take 53 cm"
+}
+
+const supply = "supply cream \{\ncone = 25 m\nprice = 42\nstock = 80 cm\n}\n"
+
+test "a supply is kept under its yarn, and leaves the cloth as it was" {
+  supplied = parse(sample.replace("let", supply + "let"))
+  expect supplied.supplies == Map.of_pairs([(1, Supply { cone_cm: 2500, price: 42, stock_cm: 80 })])
+  expect supplied.cloth == parse(sample).cloth
+  expect parse(sample.replace("let", supply.replace("stock", "//") + "let")).supplies[1].stock_cm
+    == 0
+}
+
+// The mistake in the supply once `before` is replaced by `after`. It begins on line 13.
+fn supply_problem(before: Str, after: Str) -> Text {
+  problem("cloth \{", "let undyed = cream\n{supply.replace(before, after)}cloth \{")
+}
+
+test "a supply is for a yarn's own name, once" {
+  name = each("undyed", "plain", "band")
+  expect supply_problem("cream", name)
+    == "13: {name} isn't a yarn's own name, so it can't have a supply"
+  expect supply_problem("cream", "") == "13: expected a yarn's name, but found '\{'"
+  expect supply_problem(supply, supply + supply) == "18: cream has a supply already"
+  expect problem("yarn cream", supply + "yarn cream") == "2: cream isn't defined above this line"
+}
+
+test "mistakes in a supply" {
+  key = each("cone", "price")
+  expect supply_problem(key, "//") == "13: this supply has no {key}"
+  expect supply_problem("25 m", "1 cm") == "none" and supply_problem("42", "0") == "none"
+  expect supply_problem("25 m", "0 m") == "14: a length has to be from 1 to 2,147,483,647"
+  expect supply_problem("42", "-1") == "15: a price has to be from 0 to 2,147,483,647"
+  expect supply_problem("42", "4.20") == "15: expected the end of the line, but found '.'"
+  expect supply_problem("stock", "color") == "16: expected cone, price, stock or '}'"
 }
 
 test "a cloth that's too wide for a picture is refused" {

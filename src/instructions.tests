@@ -19,7 +19,7 @@ const source = """
   """
 
 test "the whole sheet" {
-  expect write(design.parse(source), ["strip-band.png"]) == heading + """
+  expect write(design.parse(source).cloth, ["strip-band.png"]) == heading + """
 
     STRIP band
       Its close-up is strip-band.png.
@@ -57,7 +57,7 @@ test "the whole sheet" {
 }
 
 test "a table covers the weft and the lifts together, but no more than the piece" {
-  piece = design.parse(source.replace("blue*2", "blue")).pieces[0]
+  piece = design.parse(source.replace("blue*2", "blue")).cloth.pieces[0]
   expect one_repeat(piece, 100).size == 18
   expect one_repeat(piece, 7).size == 7
 }
@@ -86,7 +86,7 @@ const letter = """
   """
 
 test "a letter isn't woven as its mirror image" {
-  cloth = design.parse(letter)
+  cloth = design.parse(letter).cloth
   drawn = List.filled_by(4, row => cloth.row(row).map(yarn => [".", "#"][yarn]))
   expect drawn.map(row => row.join("")) == ["###", "#..", "##.", "#.."]
 
@@ -98,15 +98,16 @@ test "a letter isn't woven as its mirror image" {
 }
 
 test "the WEAVING part ends by telling her to catch the edge thread" {
-  (weaving, _) = write(design.parse(source), ["strip-band.png"]).cut_text("\n\n")
+  (weaving, _) = write(design.parse(source).cloth, ["strip-band.png"]).cut_text("\n\n")
   expect weaving.lines().last()
     == "  On every pass, take the weft round the edge thread, by hand wherever the lifts would miss it."
 }
 
 // The lines of the sheet that differ from those for one cloth, once the cloth has these settings.
 fn lines_for_order(settings: Str) -> List<Text> {
-  plain = write(design.parse(source), ["strip-band.png"])
-  sheet = write(design.parse(source.replace("length", "{settings}\nlength")), ["strip-band.png"])
+  plain = write(design.parse(source).cloth, ["strip-band.png"])
+  sheet =
+    write(design.parse(source.replace("length", "{settings}\nlength")).cloth, ["strip-band.png"])
   expect not sheet.contains("Wind") and sheet.contains("\nSEWING\n  Sew ")
   sheet.lines().filter(line => not plain.lines().has(line)).map(line => copy line)
 }

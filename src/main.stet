@@ -154,7 +154,7 @@ fn save_all(drawn: [Output], sheet: Str, folder: Path, design_file: Path) -> Lis
 fn main() -> u8 {
   options = cli.read<Options>("weave") catch e { return cli.report(e) }
   source = io.read_text(options.design.path()) catch e { return complain(2, e.unquoted()) }
-  cloth = design.parse(source) catch e {
+  cloth = design.parse(source).cloth catch e {
     return complain(1, "{options.design}:{e.line}:{e.column}: {e.message}")
   }
 

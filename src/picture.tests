@@ -20,27 +20,28 @@ const source = """
 fn size_of(file: [u8]) -> (u32?, u32?) { (file.be32(16), file.be32(20)) }
 
 test "the picture has the cloth's proportions" {
-  cloth = design.parse(source)
+  cloth = design.parse(source).cloth
   expect size_of(draw(cloth, 2)) == (8, 15)
   expect size_of(draw(cloth, 1)) == (4, 8)
 }
 
 test "a small sample is enlarged" {
-  expect size_of(draw(design.parse(source), none)) == (572, 1073)
+  expect size_of(draw(design.parse(source).cloth, none)) == (572, 1073)
 }
 
 test "a large cloth has two pixels to a crossing's shorter side" {
-  expect size_of(draw(design.parse(source.replace("5 passes", "2000 passes")), none)) == (8, 6000)
+  expect size_of(draw(design.parse(source.replace("5 passes", "2000 passes")).cloth, none))
+    == (8, 6000)
 }
 
 test "a row of pixels shows the yarns on top" {
-  cloth = design.parse(source)
+  cloth = design.parse(source).cloth
   (red, blue) = (cloth.yarns[0].color, cloth.yarns[1].color)
   expect pixel_row(cloth, 0, [0, 0, 1, 2, 3]) == [red, red, blue, blue, red]
 }
 
 test "a picture that PNG can't hold is refused" {
-  expect draw(design.parse(source), max_count) fails TooLarge {}
+  expect draw(design.parse(source).cloth, max_count) fails TooLarge {}
 }
 
 type Small = Int where 1 <= it <= 40

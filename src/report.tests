@@ -17,7 +17,7 @@ fn span_lines(threading: Str, lifts: Str) -> List<Text> {
       threads_per_cm = 1
       passes_per_cm = 1
     }
-    """)
+    """).cloth
   span_section(cloth).lines()[1..].map(line => copy line.trim())
 }
 

@@ -26,7 +26,7 @@ const source = """
   }
   """
 
-fn sample() -> Cloth { design.parse(source) }
+fn sample() -> Cloth { design.parse(source).cloth }
 
 // Each piece takes 10 / 3 * 1.2 = 4 cm of warp. The offset changes how many passes are blue.
 test "totals that were worked out by hand" {
