@@ -3,8 +3,9 @@ import cli
 import io
 import system
 import unicode
+import ./buying { Supplies }
 import ./close_up
-import ./design
+import ./design { Design }
 import ./instructions
 import ./loom
 import ./picture
@@ -18,7 +19,7 @@ const unfinished_note = "UNFINISHED: not all of this folder's files were saved. 
 claim never uses files except [files.read, io.make_folders, io.lock, io.save]
 
 // Weaves the cloth that DESIGN describes, saves its pictures and instructions in FOLDER, and prints
-// its size, its yarn and its loose spans.
+// its size, its order's warps, its yarn, what to buy and its loose spans.
 data Options {
   design: cli.File,
   folder: cli.File,
@@ -82,10 +83,23 @@ fn close_up_name(strip_name: Str, earlier: [Output]) -> Text {
 }
 
 // What to print, and the weavers' instructions.
-fn write_up(cloth: loom.Cloth, drawn: [Output]) -> (Text, Text) {
+fn write_up(cloth: loom.Cloth, supplies: Supplies, drawn: [Output]) -> (Text, Text) {
   summary = report.summary(cloth)
-  sheet = summary + "\n" + instructions.write(cloth, drawn[1..].map(file => file.0))
-  (summary, sheet)
+  steps = instructions.write(cloth, drawn[1..].map(file => file.0))
+  (summary.for_buyer(supplies), "{summary.for_weavers()}\n{steps}")
+}
+
+// The weavers' instructions are the same whatever the supplies, so they can't give away a price, a
+// cost or a stock. The pictures are drawn from the cloth alone.
+pub proof fn supplies_are_kept_from_weavers(
+  cloth: loom.Cloth,
+  drawn: [Output],
+  some_supplies: Supplies,
+  others: Supplies,
+) {
+  claim if write_up(cloth, some_supplies, drawn) returns first {
+    if write_up(cloth, others, drawn) returns second { first.1 == second.1 }
+  }
 }
 
 // Of the names in a folder, those that could pass for a close-up, but weren't saved with the cloth.
@@ -154,7 +168,7 @@ fn save_all(drawn: [Output], sheet: Str, folder: Path, design_file: Path) -> Lis
 fn main() -> u8 {
   options = cli.read<Options>("weave") catch e { return cli.report(e) }
   source = io.read_text(options.design.path()) catch e { return complain(2, e.unquoted()) }
-  cloth = design.parse(source).cloth catch e {
+  Design { cloth, supplies } = design.parse(source) catch e {
     return complain(1, "{options.design}:{e.line}:{e.column}: {e.message}")
   }
 
@@ -162,8 +176,11 @@ fn main() -> u8 {
     return complain(1, "the picture would be too large for a PNG file")
   }
 
-  (summary, sheet) = write_up(cloth, drawn) catch wording.TooMuch(_) {
-    return complain(1, "a count, a cost or a length in cm would be over 10^18")
+  (summary, sheet) = write_up(cloth, supplies, drawn) catch e {
+    return match e {
+      wording.TooMuch(_) => complain(1, "a count, a cost or a length in cm would be over 10^18")
+      report.NoSupply(lack) => complain(1, "{lack.yarn} needs a supply, since another yarn has one")
+    }
   }
 
   notes = save_all(drawn, sheet, options.folder.path(), options.design.path()) catch e {

@@ -507,9 +507,10 @@ const ground_and_band = """
 
   """
 
-// A design for a cloth of those strips that's 1 m long, with these settings.
-fn meter_of(strips: Str, settings: [Str]) -> Text {
+// A design for a cloth of those strips that's 1 m long, with these settings and supplies.
+fn meter_of(strips: Str, settings: [Str], supplies: [Text] = []) -> Text {
   ground_and_band
+    + supplies.join("")
     + "cloth \{\nstrips = {strips}\nlength = 1 m\nthreads_per_cm = 10\npasses_per_cm = 10\n"
     + "{settings.join("\n")}\n}\n"
 }
@@ -592,4 +593,117 @@ const too_much = "a count, a cost or a length in cm would be over 10^18"
 test "an order whose warp is over 10^18 cm is a mistake" with scenarios {
   settings = ["copies = 2147483647", "loom_waste = 21474000 m", "longest_warp = 21474002 m"]
   expect_mistake(meter_of("ground band", settings), too_much)
+}
+
+fn supply(yarn: Str, cone: Str, price: Int, stock: Str = "0 m") -> Text {
+  "supply {yarn} \{\ncone = {cone}\nprice = {price}\nstock = {stock}\n}\n"
+}
+
+test "cones are bought without an order, and an unused yarn's supply is ignored" with scenarios {
+  supplies = [
+    supply("wine", "5 m", 100, "3 m"),
+    supply("gold", "238 cm", 0, "237 cm"),
+    supply("indigo", "20 m", 1500, "910 cm"),
+  ]
+  expect_printed(meter_of("ground band", [], supplies), """
+    CLOTH
+      2 pieces, sewn side by side
+      3.0 cm wide, 30 threads
+      100.0 cm long, 1,000 passes
+
+    YARN, with 10% take-up, and 50 cm of loom waste on each warp
+      yarn       threads  passes     warp     weft   in all
+      indigo          26   1,500  41.60 m  27.50 m  69.10 m
+      gold             4     500   6.40 m   5.50 m  11.90 m
+      all yarns       30   2,000  48.00 m  33.00 m  81.00 m
+
+    TO BUY
+      yarn        needed  in stock  cones  left over   cost
+      indigo     69.10 m    9.10 m      3     0.00 m  4,500
+      gold       11.90 m    2.37 m      5     2.37 m      0
+      all yarns  81.00 m   11.47 m      8     2.37 m  4,500
+
+    LOOSE SPANS
+      ground: none longer than 5
+      band: none longer than 5
+
+    """)
+}
+
+test "a billion copies, of yarns named supply and m" with scenarios {
+  settings = ["copies = 1000000000", "longest_warp = 9 m", "loom_waste = 1 m"]
+  supplies = [supply("indigo", "2500 m", 4200), supply("gold", "1000 m", 2750)]
+  source = meter_of("band band@10 band", settings, supplies)
+    .replace("indigo", "supply")
+    .replace("gold", "m")
+  expect_printed(source, """
+    CLOTH
+      3 pieces, sewn side by side
+      3.0 cm wide, 30 threads
+      100.0 cm long, 1,000 passes
+
+    ORDER
+      1,000,000,000 cloths, 3,000,000,000 pieces
+      band warps 1-285714285: 8.70 m, for 7 band
+      band warp 285714286: 8.70 m, for 5 band + 2 band@10
+      band warps 285714287-428571426: 8.70 m, for 7 band@10
+      band warps 428571427-428571429: 7.60 m, for 6 band@10
+
+    YARN, with 10% take-up, and 100 cm of loom waste on each warp
+      yarn              threads             passes                 warp                 weft               in all
+      supply     18,000,000,000  1,500,000,000,000  22,371,428,574.00 m  16,500,000,000.00 m  38,871,428,574.00 m
+      m          12,000,000,000  1,500,000,000,000  14,914,285,716.00 m  16,500,000,000.00 m  31,414,285,716.00 m
+      all yarns  30,000,000,000  3,000,000,000,000  37,285,714,290.00 m  33,000,000,000.00 m  70,285,714,290.00 m
+
+    TO BUY
+      yarn                    needed  in stock       cones   left over             cost
+      supply     38,871,428,574.00 m    0.00 m  15,548,572  1,426.00 m   65,304,002,400
+      m          31,414,285,716.00 m    0.00 m  31,414,286    284.00 m   86,389,286,500
+      all yarns  70,285,714,290.00 m    0.00 m  46,962,858  1,710.00 m  151,693,288,900
+
+    LOOSE SPANS
+      band: none longer than 5
+
+    """)
+}
+
+test "with any supply, the first yarn that's used and has none is a mistake" with scenarios {
+  (supplied, lacking) = each(("indigo", "gold"), ("gold", "indigo"), ("wine", "indigo"))
+  expect_mistake(
+    meter_of("ground band", ["copies = 2"], [supply(supplied, "2500 m", 4200)]),
+    "{lacking} needs a supply, since another yarn has one",
+  )
+}
+
+test "a cost over 10^18 is a mistake" with scenarios {
+  supplies = [supply("indigo", "1 cm", 2_000_000_000)]
+  expect_mistake(meter_of("ground", ["copies = 2000000000"], supplies), too_much)
+}
+
+// This takes 510,000,000 cm of indigo, so with the stock, its cones alone cost 10^18.
+fn costly(gold_price: Int) -> Text {
+  settings = ["copies = 100000", "take_up = 0%", "loom_waste = 0 m"]
+  meter_of("ground band", settings, [
+    supply("indigo", "1 cm", 2_000_000_000, "100000 m"),
+    supply("gold", "1 cm", gold_price),
+  ])
+}
+
+test "the costs may add up to 10^18, but to no more" with scenarios {
+  with_designs(() => {
+    expect weave_into_out(costly(0)).stdout.contains("  1,000,000,000,000,000,000\n\n")
+    expect weave_into_out(costly(1))
+      == CommandResult { exit_code: 1, stderr: "weave: {too_much}\n" }
+  })
+}
+
+test "the weavers' folder is just what it would be with no supplies" with scenarios {
+  with_designs(() => {
+    expect weave_into_out(meter_of("ground band", ["copies = 3"])).exit_code == 0
+    unsupplied = files_in_out()
+    supplies = [supply("indigo", "20 m", 1500, "9 m"), supply("gold", "5 m", 777)]
+    expect weave_into_out(meter_of("ground band", ["copies = 3"], supplies)).stdout
+      .contains("TO BUY")
+    expect files_in_out() == unsupplied
+  })
 }

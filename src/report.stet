@@ -1,15 +1,38 @@
 // The summary for whoever commissions the cloth.
 import unicode
-import ./loom { Cloth, Strip }
+import ./buying { Purchase, Supplies }
+import ./loom { Cloth, Strip, YarnId }
 import ./spans { Span }
 import ./warnings { Warning }
 import ./warps
 import ./wording
 import ./yarn
 
-pub fn summary(cloth: Cloth) -> Text {
+// The sections that the weavers see too. TO BUY goes between `opening` and `spans`.
+pub type Summary { opening: Text, spans: Text, rows: List<YarnRow> }
+
+// A yarn that the cloth uses.
+data YarnRow { id: YarnId, name: Text, need: yarn.Need }
+
+pub data NoSupply { yarn: Text }
+
+pub fn summary(cloth: Cloth) -> Summary {
+  var rows = List<YarnRow>()
+  for id, defined in cloth.yarns {
+    need = yarn.need(cloth, id)
+    if need.threads > 0 or need.passes > 0 { rows.push(YarnRow { id, name: defined.name, need }) }
+  }
+
   order = if cloth.order is none { "" } else { order_section(cloth) + "\n" }
-  "{size_section(cloth)}\n{order}{yarn_section(cloth)}\n{span_section(cloth)}"
+  opening = "{size_section(cloth)}\n{order}{yarn_section(cloth, rows)}"
+  Summary { opening, spans: span_section(cloth), rows }
+}
+
+pub fn Summary.for_weavers(self) -> Text { "{@opening}\n{@spans}" }
+
+pub fn Summary.for_buyer(self, supplies: Supplies) -> Text {
+  if supplies.is_empty() { return @for_weavers() }
+  "{@opening}\n{buying_section(@rows, supplies)}\n{@spans}"
 }
 
 fn size_section(cloth: Cloth) -> Text {
@@ -39,13 +62,12 @@ fn order_section(cloth: Cloth) -> Text {
   section
 }
 
-fn yarn_section(cloth: Cloth) -> Text {
+fn yarn_section(cloth: Cloth, used: [YarnRow]) -> Text {
   var rows: List<List<Text>> = [["  yarn", "threads", "passes", "warp", "weft", "in all"]]
   var total = yarn.Need { threads: 0, passes: 0, warp_cm: 0, weft_cm: 0 }
-  for id, defined in cloth.yarns {
-    need = yarn.need(cloth, id)
-    if need.threads == 0 and need.passes == 0 { continue }
-    rows.push(yarn_row(defined.name, need))
+  for row in used {
+    need = row.need
+    rows.push(yarn_row(row.name, need))
     total.threads += need.threads
     total.passes += need.passes
     total.warp_cm += need.warp_cm
@@ -54,8 +76,11 @@ fn yarn_section(cloth: Cloth) -> Text {
 
   rows.push(yarn_row("all yarns", total))
   allowances = "{cloth.take_up}% take-up, and {cloth.loom_waste} cm of loom waste on each warp"
-  "YARN, with {allowances}\n"
-    + unicode.format_table(rows, [:left, :right, :right, :right, :right, :right])
+  "YARN, with {allowances}\n{yarn_table(rows)}"
+}
+
+fn yarn_table(rows: [List<Text>]) -> Text {
+  unicode.format_table(rows, [:left, :right, :right, :right, :right, :right])
 }
 
 fn yarn_row(name: Str, need: yarn.Need) -> List<Text> {
@@ -66,6 +91,37 @@ fn yarn_row(name: Str, need: yarn.Need) -> List<Text> {
     wording.meters(need.warp_cm),
     wording.meters(need.weft_cm),
     wording.meters(need.warp_cm + need.weft_cm),
+  ]
+}
+
+fn buying_section(used: [YarnRow], supplies: Supplies) -> Text {
+  purchases = used.map(row => {
+    supply = supplies.get(row.id) else fail NoSupply { yarn: row.name }
+    buying.purchase(row.need, supply)
+  })
+
+  total = Purchase {
+    needed_cm: purchases.sum(bought => bought.needed_cm),
+    stock_cm: purchases.sum(bought => bought.stock_cm),
+    cones: purchases.sum(bought => bought.cones),
+    left_over_cm: purchases.sum(bought => bought.left_over_cm),
+    cost: purchases.sum(bought => bought.cost),
+  }
+
+  var rows: List<List<Text>> = [["  yarn", "needed", "in stock", "cones", "left over", "cost"]]
+  for at, row in used { rows.push(buying_row(row.name, purchases[at])) }
+  rows.push(buying_row("all yarns", total))
+  "TO BUY\n{yarn_table(rows)}"
+}
+
+fn buying_row(name: Str, bought: Purchase) -> List<Text> {
+  [
+    "  {name}",
+    wording.meters(bought.needed_cm),
+    wording.meters(bought.stock_cm),
+    wording.figure(bought.cones),
+    wording.meters(bought.left_over_cm),
+    wording.figure(bought.cost),
   ]
 }
 
