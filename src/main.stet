@@ -136,6 +136,16 @@ fn leftover_notes(drawn: [Output], folder: Path) -> List<Text> {
   leftovers(listed, saved).map(name => "{name} isn't part of this cloth")
 }
 
+// The weavers get the whole folder, so they could read the supplies in a design that's kept there.
+fn privacy_note(design_file: Path, folder: Path) -> Text? {
+  is_inside = io.is_within(design_file, folder) catch e {
+    return "can't tell whether the design is in the weavers' folder: {e.unquoted()}"
+  }
+
+  if not is_inside { return none }
+  "the design has your prices, so take it out of the folder before the weavers get it"
+}
+
 // Runs take turns, if the disk has locks. Locking a folder takes the right to list it, so without
 // that they lock a file in it, unless that's another user's.
 fn wait_for_turn(folder: Path) -> io.Lock? {
@@ -183,12 +193,17 @@ fn main() -> u8 {
     }
   }
 
-  notes = save_all(drawn, sheet, options.folder.path(), options.design.path()) catch e {
+  var notes = save_all(drawn, sheet, options.folder.path(), options.design.path()) catch e {
     return match e {
       WouldReplaceDesign(_) =>
         complain(2, "the design would be overwritten, so choose another folder")
       io.Error(problem) => complain(2, "can't save {problem.unquoted()}")
     }
+  }
+
+  if not supplies.is_empty()
+      and privacy_note(options.design.path(), options.folder.path()) is some(note) {
+    notes.push(note)
   }
 
   // A run that fails names no leftovers, so the summary has to be out first.

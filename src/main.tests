@@ -707,3 +707,18 @@ test "the weavers' folder is just what it would be with no supplies" with scenar
     expect files_in_out() == unsupplied
   })
 }
+
+test "a design with supplies that's kept in the weavers' folder is pointed out" with scenarios {
+  (file, folder) =
+    each(("next.weave", "."), ("out/next.weave", "out"), ("out/mine/next.weave", "out"))
+  with_designs(() => {
+    write_file(file, meter_of("ground", []))
+    expect run_command("{file} {folder} --zoom 1") is CommandResult { exit_code: 0, stderr: "", .. }
+
+    write_file(file, meter_of("ground", [], [supply("indigo", "20 m", 1500)]))
+    result = run_command("{file} {folder} --zoom 1")
+    expect result.exit_code == 0
+    expect result.stderr
+      == "weave: the design has your prices, so take it out of the folder before the weavers get it\n"
+  })
+}
