@@ -12,6 +12,7 @@ import shutil
 import struct
 import subprocess
 import zlib
+from collections import Counter
 from fractions import Fraction
 from pathlib import Path
 from types import SimpleNamespace
@@ -146,8 +147,28 @@ def read_table(text, read_line):
     return items
 
 
+def read_warps(lines):
+    """The length and the marks of each warp, from lines of its numbers, its length and its load."""
+    warps = []
+    for first, last, length, load in lines:
+        marks = [mark for count, mark in map(str.split, load.split(" + ")) for _ in range(int(count))]
+        assert int(first) == len(warps) + 1 and first != last
+        assert not warps or warps[-1][1] != marks
+        warps += [(Fraction(length) * 100, marks)] * (int(last or first) - len(warps))
+    return warps
+
+
+def plan_warps(marks, piece_cm, waste, longest):
+    """Tries one warp, then two, and so on, until the pieces fit when they're dealt round."""
+    waiting = sorted(marks, key=marks.index)
+    for count in itertools.count(1):
+        sizes = [len(waiting[at::count]) for at in range(count)]
+        if longest is None or max(sizes) * piece_cm + waste <= longest:
+            return [(size * piece_cm + waste, [waiting.pop(0) for _ in range(size)]) for size in sizes]
+
+
 def follow_instructions(sheet):
-    """Returns the cloth that they make, and how many centimeters of each yarn they wind.
+    """Returns the cloths that they make, the centimeters of each yarn that they wind, and the warps.
 
     A cloth is listed as it's seen, from the far end and from the left. It can be turned round, but
     never mirrored.
@@ -162,15 +183,22 @@ def follow_instructions(sheet):
     weaving, sewing = sheet.split("\nSEWING\n")
     hand = re.search(r"[Tt]hreads [\w ]*from (?:the|your) (left|right)", weaving)[1]
     catches_by_hand = re.search(r"every pass, take the weft round the edge thread, by hand", weaving)
-    woven, wound = {}, dict.fromkeys(YARNS, 0)
+    woven, wound, warps = {}, dict.fromkeys(YARNS, 0), {}
     for section in weaving.split("\nSTRIP ")[1:]:
         head, warp_table, threading_table, *pieces = section.split("\n\n")
         warp = read_table(warp_table, colors)
         threading = read_table(threading_table, lambda line: list(map(int, line.split())))
-        count, length = re.search(r"Wind (\d+) threads?, each ([\d.]+) m", head).groups()
-        assert int(count) == len(warp) == len(threading)
+        counts = re.findall(r"[Ww]ind (\d+) thread", head)
+        assert {*map(int, counts)} == {len(warp)} == {len(threading)}
+        to_weave = [mark for count, mark in re.findall(r"Weave (\d+) .* marked (.*)\.", section)
+                    for _ in range(int(count))]
+        on_loom = read_warps(re.findall(
+            r"For (?:each of warps (?=\d+-)|warp )(\d+)(?:-(\d+))?, .* each ([\d.]+) m long, and weave (.*)\.", head))
+        on_loom += [(Fraction(length) * 100, to_weave) for length in re.findall(r"Wind .* each ([\d.]+) m", head)]
+        assert Counter(to_weave) == Counter(mark for _, marks in on_loom for mark in marks)
+        warps[head.split()[0]] = on_loom
         for color in warp:
-            wound[color] += Fraction(length) * 100
+            wound[color] += sum(length for length, _ in on_loom)
         if hand == "right":
             warp, threading = warp[::-1], threading[::-1]
         for piece in pieces:
@@ -182,11 +210,13 @@ def follow_instructions(sheet):
                 assert not any(missed_edges(threading, made, side, catches_by_hand))
             rows = weave(warp, threading, made)
             woven[mark] = [rows[::-1]] * int(copies)  # The first pass is nearest the weaver.
-    laid = [woven[mark].pop() for mark in re.findall(r"\d+\. (.*)", sewing)]
+    to_sew = re.match(r"  Sew (\d+) cloths?\.\n", sewing)
+    cloths = [[woven[mark].pop() for mark in re.findall(r"\d+\. (.*)", sewing)]
+              for _ in range(int(to_sew[1]) if to_sew else 1)]
     assert not any(woven.values()) and "from the left" in sewing
     if re.search("starts .*away from you", sewing):
-        laid = map(turned_round, laid)
-    return sew(laid), wound
+        cloths = [map(turned_round, laid) for laid in cloths]
+    return list(map(sew, cloths)), wound, warps
 
 
 def runs(line):
@@ -266,7 +296,37 @@ def millimeters(count, per_cm):
     return math.floor(Fraction(10 * count, per_cm) + Fraction(1, 2))
 
 
-def check(seed, lengths=range(1, 121)):
+def written(cm):
+    return f"{cm // 100} m" if cm % 100 == 0 else f"{cm} cm"
+
+
+def random_order(piece_cm, waste):
+    """Its copies and its longest warp, either of which may be left out."""
+    spare = random.choice([0, 1, piece_cm - 1])
+    return (random.choice([None, 1, 2, 3, 7, 12]),
+            random.choice([None, *(pieces * piece_cm + waste + spare for pieces in (1, 2, 3, 5, 8))]))
+
+
+def random_supply():
+    """Its cone, its price and its stock."""
+    return (random.choice([1, 2, 7, 300, 250_000]), random.choice([0, 1, 4200]),
+            random.choice([0, 1, 500, random.randrange(100_000)]))
+
+
+def check_buying(table, needed, supplies):
+    """Takes a cone off the shelf for as long as a yarn is short."""
+    rows = []
+    for yarn, cm in needed.items():
+        cone, price, stock = supplies[yarn]
+        cones = len(range(stock, cm, cone))
+        rows.append([cm, stock, cones, stock + cones * cone - cm, cones * price])
+    rows.append(list(map(sum, zip(*rows))))
+    lines = table.splitlines()[2:]
+    assert [figures(line, yarn) for line, yarn in zip(lines, [*needed, "all yarns"])] == rows
+    assert len(lines) == len(rows)
+
+
+def check(seed, lengths=range(1, 121), may_order=False):
     random.seed(seed)
     strips = {name: random_strip(name) for name in "ab"}
 
@@ -279,11 +339,19 @@ def check(seed, lengths=range(1, 121)):
     across, along = random.randint(2, 5), random.randint(2, 5)
     take_up, waste = random.randint(0, 30), random.randint(0, 60)
     written_length = f"{length // along} cm" if length % along == 0 else f"{length} passes"
+    stretch = Fraction(100 + take_up, 100)
+    piece_cm = math.ceil(length * stretch / along)
+    copies, longest = random_order(piece_cm, waste) if may_order else (None, None)
+    settings = (f"copies = {copies}\n" if copies else "") + (f"longest_warp = {written(longest)}\n" if longest else "")
+    copies = copies or 1
+    supplies = {yarn: random_supply() for yarn in YARNS} if may_order and random.randrange(3) else {}
     Path("design").write_text(
         "".join(f"yarn {name} = #{color}\n" for name, color in YARNS.items())
         + "".join(strip.text for strip in strips.values())
+        + "".join(f"supply {yarn} {{\ncone = {written(cone)}\nprice = {price}\nstock = {written(stock)}\n}}\n"
+                  for yarn, (cone, price, stock) in reversed(supplies.items()))
         + f"""cloth {{
-          strips = {layout}
+          {settings}strips = {layout}
           length = {written_length}
           threads_per_cm = {across}
           passes_per_cm = {along}
@@ -309,13 +377,30 @@ def check(seed, lengths=range(1, 121)):
         [len(pieces)], [millimeters(width, across), width], [millimeters(length, along), length]]
 
     sheet = Path("out/instructions.txt").read_text("utf-8")
-    assert sheet.startswith(summary)
+    sections = {section.split()[0]: section for section in summary.split("\n\n")}
+    assert list(sections) == ["CLOTH", *["ORDER"] * bool(settings), "YARN,", *["TO"] * bool(supplies), "LOOSE"]
+    to_buy = sections.pop("TO", None)
+    assert sheet.startswith("\n\n".join(sections.values()) + "\nWEAVING\n")
+    assert ("  Sew " in sheet) == bool(settings) != ("  Wind " in sheet)
     sheet = re.sub(r"(?<=\d),(?=\d)", "", sheet)
-    followed, wound = follow_instructions(sheet)
-    assert cloth in (followed, turned_round(followed))
+    cloths, wound, warps = follow_instructions(sheet)
+    assert len(cloths) == copies and all(cloth in (made, turned_round(made)) for made in cloths)
+
+    marks = {}
+    for name, offset in pieces * copies:
+        marks.setdefault(name, []).append(f"{name}@{offset}" if offset else name)
+    planned = {name: plan_warps(marks[name], piece_cm, waste, longest) for name in marks}
+    assert list(warps.items()) == list(planned.items())
+    if settings:
+        _, totals, *lines = sections["ORDER"].splitlines()
+        assert figures(totals, "") == [copies, copies * len(pieces)]
+        listed = [re.fullmatch(r"  (\w+) warps? (\d+)(?:-(\d+))?: ([\d.]+) m, for (.*)", line) for line in lines]
+        assert list(planned.items()) == [(name, read_warps(line.groups()[1:] for line in alike))
+                                         for name, alike in itertools.groupby(listed, lambda line: line[1])]
+
     for section in sheet.split("\nSTRIP ")[1:]:
         name = section.split()[0]
-        assert figures(section, "Wind")[2] == sum(name == each for each, _ in pieces)
+        assert settings or figures(section, "Wind")[2] == sum(name == each for each, _ in pieces)
         assert figures(section, "Set") == [across, millimeters(len(strips[name].warp), across)]
         assert figures(section, "Beat") == [along]
         assert set(re.findall(r"pieces? of (\d+)", section)) == {str(length)}
@@ -328,16 +413,18 @@ def check(seed, lengths=range(1, 121)):
         assert list(read_close_up(f"out/{named[1]}", len(strip.warp))) == list(close_up(strip))
 
     assert figures(summary, "YARN") == [take_up, waste]
-    stretch, needs = Fraction(100 + take_up, 100), []
+    needs = []
     for yarn in YARNS:
-        threads = sum(strip.warp.count(yarn) for strip, _ in laid)
+        threads = copies * sum(strip.warp.count(yarn) for strip, _ in laid)
         widths = [len(strip.warp) for strip, passes in laid for weft, _ in passes if weft == yarn]
-        warp = threads * math.ceil(length * stretch / along) + waste * sum(s.warp.count(yarn) for s in used)
-        weft = math.ceil(sum(widths) * stretch / across)
-        needs.append([threads, len(widths), warp, weft, warp + weft])
+        warp = threads * piece_cm + waste * sum(s.warp.count(yarn) * len(planned[s.name]) for s in used)
+        weft = copies * math.ceil(sum(widths) * stretch / across)
+        needs.append([threads, copies * len(widths), warp, weft, warp + weft])
         assert figures(summary, f"{yarn} ") == (needs[-1] if threads or widths else None)
         assert wound[yarn] == warp
     assert figures(summary, "all yarns") == list(map(sum, zip(*needs)))
+    if supplies:
+        check_buying(to_buy, {yarn: need[-1] for yarn, need in zip(YARNS, needs) if any(need)}, supplies)
 
     assert sorted(warned_spans(summary)) == sorted(span for strip in used for span in loose_spans(strip))
     for strip in used:
@@ -350,9 +437,9 @@ def check(seed, lengths=range(1, 121)):
         assert re.findall(r"join after pass (\d+)", line) == ([str(repeat)] if crosses else [])
 
 
-for seed in range(200):
+for seed in range(350):
     try:
-        check(seed)
+        check(seed, may_order=seed >= 200)
     except Exception:
         print(f"seed {seed} failed:\n{Path('design').read_text('utf-8')}")
         raise
