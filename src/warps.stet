@@ -15,8 +15,11 @@ spec fn pieces_at(cloth: Cloth, strip: Frozen<Strip>, offset: Offset) -> Int {
 
 // The length of a warp that carries this many pieces.
 pub spec fn length_for(cloth: Cloth, pieces: Int) -> Int {
-  pieces * (cloth.length * (100 + cloth.take_up)).ceil_div(100 * cloth.passes_per_cm)
-    + cloth.loom_waste
+  pieces * piece_length(cloth) + cloth.loom_waste
+}
+
+pub spec fn piece_length(cloth: Cloth) -> Int {
+  (cloth.length * (100 + cloth.take_up)).ceil_div(100 * cloth.passes_per_cm)
 }
 
 // The length of all of a strip's warps together.
@@ -26,8 +29,7 @@ pub spec fn wound_cm(cloth: Cloth, strip: Frozen<Strip>) -> Int {
 
 pub spec fn warps_of(cloth: Cloth, strip: Frozen<Strip>) -> Int {
   longest = cloth.longest_warp() else return 1
-  piece_cm = (cloth.length * (100 + cloth.take_up)).ceil_div(100 * cloth.passes_per_cm)
-  pieces_of(cloth, strip).ceil_div(max(1, (longest - cloth.loom_waste) / piece_cm))
+  pieces_of(cloth, strip).ceil_div(max(1, (longest - cloth.loom_waste) / piece_length(cloth)))
 }
 
 // Whether the longest warp has room for one piece and its waste.
@@ -62,7 +64,16 @@ pub fn plan(cloth: Cloth, strip: Frozen<Strip>) -> List<Batch> {
 
   // Together they're the length that the yarn is bought for.
   claim result.sum(batch => batch.warps * length_for(cloth, pieces_in(batch.lots)))
-    == wound_cm(cloth, strip)
+      == wound_cm(cloth, strip) by {
+    sum_in_parts(
+      result,
+      batch => batch.warps * length_for(cloth, pieces_in(batch.lots)),
+      batch => batch.warps * pieces_in(batch.lots),
+      piece_length(cloth),
+      batch => batch.warps,
+      cloth.loom_waste,
+    )
+  }
 
   sharing.share_out(lots(cloth, strip), count(cloth, strip))
 }
@@ -121,4 +132,24 @@ fn count_by_offset(cloth: Cloth, strip: Frozen<Strip>) -> Map<Offset, Int> {
   }
 
   counts
+}
+
+pub proof fn sum_in_parts<T: Exact>(
+  items: [T],
+  whole: fn(T) -> Int,
+  first: fn(T) -> Int,
+  first_factor: Int,
+  second: fn(T) -> Int,
+  second_factor: Int,
+) {
+  require every item in items {
+    whole(item) == first(item) * first_factor + second(item) * second_factor
+  }
+
+  claim items.sum(whole) == items.sum(first) * first_factor + items.sum(second) * second_factor
+  decreases items.size
+
+  if items.size > 0 {
+    sum_in_parts(items[..items.size - 1], whole, first, first_factor, second, second_factor)
+  }
 }

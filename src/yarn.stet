@@ -43,6 +43,8 @@ pub fn need(cloth: Cloth, yarn: YarnId) -> Need {
   copies: i128 = cloth.copies()
   wound_threads =
     cloth.strips().sum(strip => count_threads(strip, yarn) * warps.count(cloth, strip))
+  prove wound_threads
+    == cloth.strips().sum(strip => threads_of(strip, yarn) * warps_of(cloth, strip))
   Need {
     threads: copies * threads,
     passes: copies * passes,
@@ -102,13 +104,13 @@ proof fn warps_add_up(cloth: Cloth, strips: [Frozen<Strip>], yarn: YarnId) {
   require strips.all_distinct(strip => strip),
     every piece in cloth.pieces { strips.has(piece.strip) }
 
-  spec piece_cm = (cloth.length * (100 + cloth.take_up)).ceil_div(100 * cloth.passes_per_cm)
+  spec piece_cm = warps.piece_length(cloth)
   claim strips.sum(strip => threads_of(strip, yarn) * wound_cm(cloth, strip))
     == cloth.copies() * cloth.pieces.sum(piece => threads_of(piece.strip, yarn)) * piece_cm
       + strips.sum(strip => threads_of(strip, yarn) * warps_of(cloth, strip)) * cloth.loom_waste
 
   threads_add_up(cloth.pieces, strips, yarn)
-  sum_in_parts(
+  warps.sum_in_parts(
     strips,
     strip => threads_of(strip, yarn) * wound_cm(cloth, strip),
     strip => threads_of(strip, yarn) * cloth.pieces.count(piece => piece.strip == strip),
@@ -116,24 +118,4 @@ proof fn warps_add_up(cloth: Cloth, strips: [Frozen<Strip>], yarn: YarnId) {
     strip => threads_of(strip, yarn) * warps_of(cloth, strip),
     cloth.loom_waste,
   )
-}
-
-proof fn sum_in_parts<T: Exact>(
-  items: [T],
-  whole: fn(T) -> Int,
-  first: fn(T) -> Int,
-  first_factor: Int,
-  second: fn(T) -> Int,
-  second_factor: Int,
-) {
-  require every item in items {
-    whole(item) == first(item) * first_factor + second(item) * second_factor
-  }
-
-  claim items.sum(whole) == items.sum(first) * first_factor + items.sum(second) * second_factor
-  decreases items.size
-
-  if items.size > 0 {
-    sum_in_parts(items[..items.size - 1], whole, first, first_factor, second, second_factor)
-  }
 }
