@@ -9,14 +9,16 @@ instructions for the weavers, the yarn to buy, and a warning of each long unboun
     stet build
     tmp/main examples/market.weave tmp/market
     tmp/main examples/loose.weave tmp/loose --zoom 20
+    tmp/main examples/order.weave tmp/order
 
-It prints the cloth's size, yarn and loose spans, and saves these in the folder that you name:
+It prints the cloth's size, yarn and loose spans, and if you ask, an order's warps and the cones to
+buy. It saves these in the folder that you name:
 
 | File | What it holds |
 |-|-|
 | cloth.png | The face of the cloth, in its true proportions. `--zoom` sets the pixels to a crossing. |
 | strip-NAME.png | A close-up of each strip. Loose spans are pink: solid on the face, dotted on the back. |
-| instructions.txt | What was printed, and then how to wind, thread, weave and sew each strip. |
+| instructions.txt | What was printed, apart from TO BUY, and then how to wind, thread, weave and sew each strip. |
 
 A close-up gives 12 pixels to each thread and pass, whatever the zoom. It's as wide as its strip, and
 shows the longer of `weft` and `lifts` twice over, or 48 passes if that's more. So a weft of 2,800
@@ -34,9 +36,10 @@ If the folder can be saved to but not listed, one line there says so, and the ru
 The pictures have thread 1 on the left and pass 1 at the top. A weaver sees the cloth turned round,
 with pass 1 nearest her, so the instructions have her count threads from her right.
 
-It exits with 0 even if there are warnings or leftovers, with 1 for a mistake in the design or a
-picture that's too large for a PNG, and with 2 for a wrong command line or a file that can't be read
-or saved. It exits with 101 if it can't print, and with 102 if a design is too large for memory.
+It exits with 0 even if there are warnings or leftovers, with 1 for a mistake in the design, a
+picture that's too large for a PNG or a count, cost or length in cm that's over 10^18, and with 2 for
+a wrong command line or a file that can't be read or saved. It exits with 101 if it can't print, and
+with 102 if a design is too large for memory.
 
 ## A design
 
@@ -85,6 +88,39 @@ These work on colors, frames, lifts and strips alike:
 by itself rises alone. `name@12` starts a strip 12 passes into its pattern, and `name@-12` starts it
 12 passes before.
 
+## Ordering many cloths
+
+Either of these settings in the cloth makes an order:
+
+    copies = 40                           // 1 if it's left out
+    longest_warp = 30 m                   // loom waste included (no limit if it's left out)
+
+A strip's pieces, from all the copies, go on the fewest warps that fit, as evenly as possible, with
+the longer warps first. They're filled with all the pieces of one mark, and then the next. It's a
+mistake if one piece and its loom waste don't fit. ORDER lists the warps, and so do the instructions:
+
+    figured warps 1-9: 29.10 m, for 13 figured
+    figured warp 10: 29.10 m, for 3 figured + 10 figured@176
+
+YARN covers the whole order. Its threads, passes and weft are one cloth's times the copies, and its
+warp is just what's wound. CLOTH, the pictures and the warnings are those of one cloth.
+
+## Buying by the cone
+
+After a yarn and before the cloth, you may say how that yarn is sold:
+
+    supply indigo {
+      cone = 2500 m
+      price = 4200                        // for one cone
+      stock = 800 m                       // what you have already (0 if it's left out)
+    }
+
+With any supply, each yarn in YARN needs one. TO BUY then gives the fewest cones that, with your
+stock, cover the warp and the weft, and what's left over, and the cost.
+
+TO BUY is only printed, since the weavers get the folder. If the design itself is in that folder, a
+line on standard error tells you to take it out.
+
 ## What's proved, and what's tested
 
 Each of these is proved for every input, as far as its last column says. The claims are about runs
@@ -97,19 +133,24 @@ accepted at all is only tested.
 | Close-ups | Each strip of the cloth gets one, under its own name, and no two of their file names differ only in capitals. Each of its crossings has the color of the thread on top. | Laying those out as pixels, the shading, and the pink marks. |
 | Leftovers | Nothing is deleted: the program only reads, locks, makes folders and saves. Given a list of the folder and a list of what was saved, each strip-*.png in the folder is either saved or a leftover, and never both. | Listing the folder, finding a saved file under its old capitals, that a save changes no leftover, and printing them in order. |
 | Sequences | Repeating, filling, reversing, mirroring, interleaving and runs of frames give the right number of items, each in its place. A lift has just the frames that it's given. | That each word calls the right one of these, with the right size, and joining the parts of a line. |
-| Offsets | A number is read as it's written. A row of `*` and `@`, such as `@4*2@-1`, repeats what's before it just that often, and moves each piece by just the sum of its offsets. | The rest of reading a design: names, brackets, colors, and passing each setting to its strip or cloth. |
+| Offsets | A number is read as it's written. A row of `*` and `@`, such as `@4*2@-1`, repeats what's before it just that often, and moves each piece by just the sum of its offsets. | The rest of reading a design: names, brackets, colors, units, and passing each setting to its strip, supply or cloth. |
 | Names | No two strips of a cloth share a name, whatever the design says. | The message that refuses a name. |
-| Yarn | Each yarn's count of threads and passes is exact. Its length is never less than the cloth takes, with the take-up and waste that you gave, and is over only by rounding up to centimeters. | Printing the table, and its "all yarns" line. |
-| Warps | The length to wind is enough for all of a strip's pieces and one loom waste, with less than a centimeter to spare for each piece. The warps add up to just the warp in each yarn's total. | Printing the length. |
+| Yarn | Each yarn's count of threads and passes is exact, for all the copies. Its length is never less than the order takes, with the take-up and waste that you gave, and is over only by rounding up to centimeters. | Printing the table, and its "all yarns" line. |
+| Warps | A strip's warps carry exactly the pieces that the order needs, mark by mark. None is over `longest_warp`, and one warp fewer wouldn't do. Each is long enough for its pieces and one loom waste, with less than a centimeter to spare for each piece. The warps add up to just the warp in each yarn's total. | The order of the warps and of their marks, which share a line, and printing their numbers, lengths and pieces. |
+| Cones | Given a yarn's need and its supply, the stock and the cones cover the warp and the weft, and one cone fewer wouldn't. What's left over and the cost are exact. | Finding each yarn's supply, the table and its sums, and that each figure is held to 10^18 as it's printed. |
+| Prices | For a given cloth, the text of the instructions is the same whatever the supplies. | That reading a supply leaves the cloth alone, that this text and the cloth's pictures are all that's saved, and noticing a design in the folder. |
 | Warnings | Every overlong span of a piece, warp or weft, lies in a warned span on the same side, at any offset and across the join between repeats. So does a thread or a pass that the pattern never binds. Each warned span is in the pattern, ends where it's said to, lies on the side that's named, is too long or never bound, and is listed once. | Printing each strip's spans, gathered into lines, and their wording and numbering. |
-| Instructions | The number of pieces to weave at each offset is the number in the cloth. The list of passes behind each table, when it's repeated, gives the whole piece. Folding a list into repeated rows loses nothing and changes nothing. | Writing out the tables, how often to go through them, which way round to thread, catching the edge thread, naming each close-up, and the order of sewing. |
+| Instructions | The number of pieces to weave at each offset is the number in the cloth, times the copies. The list of passes behind each table, when it's repeated, gives the whole piece. Folding a list into repeated rows loses nothing and changes nothing. | Writing out the tables, how often to go through them, which way round to thread, catching the edge thread, naming each close-up, and the order of sewing. |
 
-Checked at run time: a yarn's id is in the cloth's list, no sum overflows, and each row of a picture
-has the right width. A slip there would stop the program. The default zoom, the exit codes and saving
-the files are only tested. The tests of saving try a kill, a power cut, a failing disk and a second run.
+Checked at run time: a yarn's id is in the cloth's list, no sum overflows, a piece fits the warps that
+are being planned, and each row of a picture has the right width. A slip there would stop the program.
+The default zoom, the exit codes and saving the files are only tested. The tests of saving try a kill,
+a power cut, a failing disk and a second run.
 
-Beside the unit tests, test/model.py weaves 200 random designs and one long cloth on a plain loom of
+Beside the unit tests, test/model.py weaves 350 random designs and one long cloth on a plain loom of
 its own. It compares every pixel of cloth.png, the color and marks of each crossing in the close-ups,
 the sizes, the yarn table and every warning. It also follows the instructions from the weaver's seat,
 to see that they make the same cloth, the same way round, from the same warp, and that the weft goes
-round the edge thread at every turn, whichever side the shuttle starts on.
+round the edge thread at every turn, whichever side the shuttle starts on. The last 150 designs may
+have an order and supplies. For those it shares out the pieces one at a time, and compares ORDER,
+TO BUY and each warp in the instructions.

@@ -10,7 +10,7 @@ pub data TooMuch {}
 
 // Each count, cost and length that grows with an order comes through here to be printed.
 fn printable(number: i128) -> Int {
-  claim if number > 10.pow(18) { fails } else { succeeds and result == number }
+  claim if number > 1_000_000_000 * 1_000_000_000 { fails } else { succeeds and result == number }
 
   if number > max_figure { fail TooMuch {} }
   Int(number)
