@@ -138,9 +138,17 @@ pub fn Pass.top_yarn(self, thread: Thread) -> YarnId {
   if @lift.has(thread.frame) { thread.yarn } else { @yarn }
 }
 
-pub fn Cloth.copies(self) -> Count { @order?.copies else 1 }
+pub fn Cloth.copies(self) -> Count {
+  claim if @order is some(order) { result == order.copies } else { result == 1 }
 
-pub fn Cloth.longest_warp(self) -> Centimeters? { (try @order).longest_warp }
+  @order?.copies else 1
+}
+
+pub fn Cloth.longest_warp(self) -> Centimeters? {
+  claim if @order is some(order) { result == order.longest_warp } else { result is none }
+
+  (try @order).longest_warp
+}
 
 // The length of warp that one piece uses up.
 pub fn Cloth.piece_cm(self) -> Int { @with_take_up(@length, @passes_per_cm) }
