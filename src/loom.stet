@@ -151,7 +151,11 @@ pub fn Cloth.longest_warp(self) -> Centimeters? {
 }
 
 // The length of warp that one piece uses up.
-pub fn Cloth.piece_cm(self) -> Int { @with_take_up(@length, @passes_per_cm) }
+pub fn Cloth.piece_cm(self) -> Int {
+  claim result == (@length * (100 + @take_up)).ceil_div(100 * @passes_per_cm)
+
+  @with_take_up(@length, @passes_per_cm)
+}
 
 // The length of a yarn that makes this many crossings, rounded up to whole centimeters.
 pub fn Cloth.with_take_up(self, crossings: Int, per_cm: Count) -> Int {

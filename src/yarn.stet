@@ -40,15 +40,12 @@ pub fn need(cloth: Cloth, yarn: YarnId) -> Need {
     crossed += piece_passes * piece.strip.threads.size
   }
 
+  prove threads == cloth.pieces.sum(piece => threads_of(piece.strip, yarn))
   copies: i128 = cloth.copies()
-  wound_threads =
-    cloth.strips().sum(strip => count_threads(strip, yarn) * warps.count(cloth, strip))
-  prove wound_threads
-    == cloth.strips().sum(strip => threads_of(strip, yarn) * warps_of(cloth, strip))
   Need {
     threads: copies * threads,
     passes: copies * passes,
-    warp_cm: copies * threads * cloth.piece_cm() + i128(wound_threads) * cloth.loom_waste,
+    warp_cm: copies * threads * cloth.piece_cm() + waste_cm(cloth, yarn),
     weft_cm: copies * cloth.with_take_up(crossed, cloth.threads_per_cm),
   }
 }
@@ -64,6 +61,21 @@ spec fn passes_of(piece: Piece, length: Count, yarn: YarnId) -> Int {
 
 spec fn waste_of(cloth: Cloth, yarn: YarnId) -> Int {
   cloth.strips().sum(strip => threads_of(strip, yarn) * warps_of(cloth, strip)) * cloth.loom_waste
+}
+
+// Each thread of each warp pays the loom waste.
+fn waste_cm(cloth: Cloth, yarn: YarnId) -> i128 {
+  claim result == waste_of(cloth, yarn)
+
+  strips = cloth.strips()
+  var wound = 0
+  for at, strip in strips {
+    invariant wound == strips[..at].sum(each => threads_of(each, yarn) * warps_of(cloth, each))
+
+    wound += count_threads(strip, yarn) * warps.count(cloth, strip)
+  }
+
+  i128(wound) * cloth.loom_waste
 }
 
 fn count_threads(strip: Strip, yarn: YarnId) -> Int {
