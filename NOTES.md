@@ -1,9 +1,10 @@
 # Notes
 
 ## Open questions
-- Should a run be refused if a design with supplies is itself in the weavers' folder? For now it
-  succeeds, and a line on standard error says to take the design out.
-- Should `copies` and `price` go beyond 2,147,483,647? For now they stop there, as every number does.
+- May whole turns of the mill take a warp past `longest_warp`? For now they may not, by rule 11. With
+  `longest_warp = 30 m` and `mill_turn = 4 m`, a warp of 29.10 m would be wound as 32 m. So the
+  pieces go on warps of up to 28 m, and more of them. If even one piece's warp would be too long,
+  that's a mistake.
 
 ## Rules that must always hold
 1. The color at every crossing is that of the thread on top: the warp thread if its frame is lifted
@@ -21,11 +22,14 @@
 9. The close-up that the instructions name for a strip is in the folder, and shows that strip.
 10. After a run that succeeds and can list the folder, each strip-*.png there is named either in the
     instructions or as a leftover, never both, and no leftover has been changed or removed.
-11. The warps carry exactly the pieces that the order needs, mark by mark. None is over longest_warp,
-    and fewer warps wouldn't do.
+11. The warps carry exactly the pieces that the order needs, mark by mark. None is over longest_warp
+    as it's wound, and fewer warps wouldn't do.
 12. My stock and cones always cover all that the weavers are told to wind and weave, and one cone
     fewer wouldn't.
 13. No price, cost or stock appears in the weavers' folder.
+14. With mill_turn, every warp is a whole number of turns, and is long enough for its pieces and its
+    loom waste. One turn fewer wouldn't be.
+15. The warp in YARN is exactly what the weavers are told to wind.
 
 ## Other rules
 - A span is overlong when it's more than 5 threads or passes, unless its strip sets another limit.
@@ -43,6 +47,8 @@
 - A strip's pieces, from all copies, are woven end to end on the fewest warps that fit, as evenly as
   possible, longer warps first. No piece is split, and each warp pays one loom waste. Nothing is
   allowed for seams, hems or shrinking.
+- Each piece's warp is rounded up to a centimeter before the pieces are added up and rounded to whole
+  turns. The extra is waste, so pieces are still shared evenly where another split would save a turn.
 - Warps are filled with all the pieces of one mark and then the next, in the order that the marks
   first appear in the cloth. Two offsets are two marks, even if they give the same pattern.
 - `copies = 1` is an order too, so it prints ORDER, and "Sew 1 cloth." Counts of pieces have commas,
@@ -50,6 +56,9 @@
 - The weft is rounded up to a centimeter for each cloth, and cones are bought to cover that.
 - Any supply asks for TO BUY, even one for a yarn that the cloth doesn't use. A name that `let` gave
   to a yarn can't have a supply.
+- A run succeeds even if a design with supplies is itself in the weavers' folder. A line on standard
+  error says to take the design out.
+- `copies` and `price` stop at 2,147,483,647, as every number does.
 - It's a mistake if a printed count, cost or length in cm would pass 10^18, even in "all yarns".
 - All the strips of a cloth have the same threads and passes to the centimeter.
 - `Band` and `band` are two strips. Some disks ignore capitals, so the close-up of whichever comes
