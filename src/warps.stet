@@ -22,14 +22,22 @@ pub spec fn piece_length(cloth: Cloth) -> Int {
   (cloth.length * (100 + cloth.take_up)).ceil_div(100 * cloth.passes_per_cm)
 }
 
-// The length of all of a strip's warps together.
+// The length of all of a strip's warps together. The pieces that don't share out evenly go one each
+// on the longer warps.
 pub spec fn wound_cm(cloth: Cloth, strip: Frozen<Strip>) -> Int {
-  length_for(cloth, pieces_of(cloth, strip)) + (warps_of(cloth, strip) - 1) * cloth.loom_waste
+  warps = max(1, warps_of(cloth, strip))
+  fewest = pieces_of(cloth, strip) / warps
+  longer = pieces_of(cloth, strip) % warps
+  longer * length_for(cloth, fewest + 1) + (warps - longer) * length_for(cloth, fewest)
 }
 
 pub spec fn warps_of(cloth: Cloth, strip: Frozen<Strip>) -> Int {
+  warps_for(cloth, pieces_of(cloth, strip))
+}
+
+spec fn warps_for(cloth: Cloth, pieces: Int) -> Int {
   longest = cloth.longest_warp() else return 1
-  pieces_of(cloth, strip).ceil_div(max(1, (longest - cloth.loom_waste) / piece_length(cloth)))
+  pieces.ceil_div(max(1, (longest - cloth.loom_waste) / piece_length(cloth)))
 }
 
 // Whether the longest warp has room for one piece and its waste.
@@ -64,28 +72,36 @@ pub fn plan(cloth: Cloth, strip: Frozen<Strip>) -> List<Batch> {
 
   // Together they're the length that the yarn is bought for.
   claim result.sum(batch => batch.warps * length_for(cloth, pieces_in(batch.lots)))
-      == wound_cm(cloth, strip) by {
-    sum_in_parts(
-      result,
-      batch => batch.warps * length_for(cloth, pieces_in(batch.lots)),
-      batch => batch.warps * pieces_in(batch.lots),
-      piece_length(cloth),
-      batch => batch.warps,
-      cloth.loom_waste,
-    )
-  }
+    == wound_cm(cloth, strip)
 
-  sharing.share_out(lots(cloth, strip), count(cloth, strip))
+  sharing.share_out(lots(cloth, strip), count(cloth, count_pieces(cloth, strip)))
 }
 
-// How many warps a strip takes.
-pub fn count(cloth: Cloth, strip: Frozen<Strip>) -> Int {
+// How long all of a strip's warps are together, without listing them.
+pub fn total_cm(cloth: Cloth, strip: Frozen<Strip>) -> i128 {
   require piece_fits(cloth)
   proved require cloth.pieces.any(piece => piece.strip == strip)
-  claim result == warps_of(cloth, strip)
+  claim result == wound_cm(cloth, strip)
+
+  pieces = count_pieces(cloth, strip)
+  warps = count(cloth, pieces)
+  longer = pieces % warps
+  longer * cm_for(cloth, pieces / warps + 1) + (warps - longer) * cm_for(cloth, pieces / warps)
+}
+
+fn count_pieces(cloth: Cloth, strip: Frozen<Strip>) -> Int {
+  proved require cloth.pieces.any(piece => piece.strip == strip)
+  claim result == pieces_of(cloth, strip)
+
+  cloth.copies() * cloth.pieces.count(piece => piece.strip.name == strip.name)
+}
+
+// How many warps this many pieces of a strip take.
+fn count(cloth: Cloth, pieces: Int) -> Int {
+  require piece_fits(cloth)
+  claim result == warps_for(cloth, pieces)
 
   longest = cloth.longest_warp() else return 1
-  pieces = cloth.copies() * cloth.pieces.count(piece => piece.strip.name == strip.name)
   pieces.ceil_div((longest - cloth.loom_waste) / cloth.piece_cm())
 }
 
@@ -100,7 +116,13 @@ pub fn length_cm(cloth: Cloth, batch: Batch) -> i128 {
   claim (result - cloth.loom_waste) * cloth.passes_per_cm * 100 >= needed
   claim pieces == 0 or (result - cloth.loom_waste - pieces) * cloth.passes_per_cm * 100 < needed
 
-  i128(batch.lots.sum(lot => lot.pieces)) * cloth.piece_cm() + cloth.loom_waste
+  cm_for(cloth, batch.lots.sum(lot => lot.pieces))
+}
+
+fn cm_for(cloth: Cloth, pieces: Int) -> i128 {
+  claim result == length_for(cloth, pieces)
+
+  i128(pieces) * cloth.piece_cm() + cloth.loom_waste
 }
 
 // How many pieces of a strip to weave at each offset, in the order that the cloth first has them.

@@ -28,9 +28,7 @@ pub fn need(cloth: Cloth, yarn: YarnId) -> Need {
 
   // The warp to buy is just what the weavers are told to wind.
   claim result.warp_cm
-      == cloth.strips().sum(strip => threads_of(strip, yarn) * wound_cm(cloth, strip)) by {
-    warps_add_up(cloth, cloth.strips(), yarn)
-  }
+    == cloth.strips().sum(strip => threads_of(strip, yarn) * wound_cm(cloth, strip))
 
   var threads = 0, passes = 0, crossed = 0
   for piece in cloth.pieces {
@@ -41,11 +39,12 @@ pub fn need(cloth: Cloth, yarn: YarnId) -> Need {
   }
 
   prove threads == cloth.pieces.sum(piece => threads_of(piece.strip, yarn))
+  proof warps_add_up(cloth, cloth.strips(), yarn)
   copies: i128 = cloth.copies()
   Need {
     threads: copies * threads,
     passes: copies * passes,
-    warp_cm: copies * threads * cloth.piece_cm() + waste_cm(cloth, yarn),
+    warp_cm: warp_cm(cloth, yarn),
     weft_cm: copies * cloth.with_take_up(crossed, cloth.threads_per_cm),
   }
 }
@@ -63,19 +62,18 @@ spec fn waste_of(cloth: Cloth, yarn: YarnId) -> Int {
   cloth.strips().sum(strip => threads_of(strip, yarn) * warps_of(cloth, strip)) * cloth.loom_waste
 }
 
-// Each thread of each warp pays the loom waste.
-fn waste_cm(cloth: Cloth, yarn: YarnId) -> i128 {
-  claim result == waste_of(cloth, yarn)
+// Each of a strip's threads is wound once for each of its warps.
+fn warp_cm(cloth: Cloth, yarn: YarnId) -> i128 {
+  require warps.piece_fits(cloth)
+  claim result == cloth.strips().sum(strip => threads_of(strip, yarn) * wound_cm(cloth, strip))
 
-  strips = cloth.strips()
-  var wound = 0
-  for at, strip in strips {
-    invariant wound == strips[..at].sum(each => threads_of(each, yarn) * warps_of(cloth, each))
-
-    wound += count_threads(strip, yarn) * warps.count(cloth, strip)
+  var total: i128 = 0
+  for strip in cloth.strips() {
+    threads = count_threads(strip, yarn)
+    if threads > 0 { total += threads * warps.total_cm(cloth, strip) }
   }
 
-  i128(wound) * cloth.loom_waste
+  total
 }
 
 fn count_threads(strip: Strip, yarn: YarnId) -> Int {

@@ -72,6 +72,16 @@ test "an order pays the loom waste for each warp, and not for each cloth" {
   expect need(order_of(5, 49), 1).warp_cm == 2 * (46 + 42 + 42) + 2 * (42 + 38)
 }
 
+test "a strip's total is that of the warps in its plan" {
+  for copies in 1..=12 {
+    for longest_warp in 34..=70 {
+      cloth = order_of(copies, longest_warp)
+      expect cloth.strips().sum(strip => Int(warps.total_cm(cloth, strip)))
+        == warp_lengths(cloth).sum(((count, length)) => count * length)
+    }
+  }
+}
+
 test "lengths are rounded up" {
   var cloth = sample()
   cloth.take_up = 21
