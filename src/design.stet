@@ -25,6 +25,7 @@ type ClothKey =
   | loom_waste
   | copies
   | longest_warp
+  | mill_turn
 
 type Length = cm(Count) | passes(Count)
 
@@ -210,7 +211,7 @@ fn read_cloth(edit input: Reader, names: Names, yarns: [Yarn], start: Size) -> C
 
   var pieces = List<Piece>(), length = Length.passes(1), threads_per_cm = 1, passes_per_cm = 1
   var take_up = default_take_up, loom_waste = default_loom_waste, seen = Set<Text>()
-  var order = Order { copies: 1, longest_warp: none }
+  var order = Order { copies: 1, longest_warp: none }, mill_turn: Count? = none
   input.need("\{")
   while read_key(edit input, edit seen, ClothKey.all, key => key.name) is some(key) {
     match key {
@@ -225,6 +226,7 @@ fn read_cloth(edit input: Reader, names: Names, yarns: [Yarn], start: Size) -> C
       :loom_waste => loom_waste = read_centimeters(edit input, 0)
       :copies => order.copies = input.number("a number of copies", 1, max_count)
       :longest_warp => order.longest_warp = read_centimeters(edit input, 0)
+      :mill_turn => mill_turn = read_centimeters(edit input, 1)
     }
 
     input.end_line()
@@ -242,11 +244,13 @@ fn read_cloth(edit input: Reader, names: Names, yarns: [Yarn], start: Size) -> C
   var cloth = Cloth(yarns, pieces, passes, threads_per_cm, passes_per_cm, take_up, loom_waste)
   _ = expressions.checked_size(input, start, cloth.width(), "threads")
   if seen.has("copies") or seen.has("longest_warp") { cloth.order = order }
+  cloth.mill_turn = mill_turn
   if not warps.piece_fits(cloth) {
-    needed = (cloth.piece_cm() + loom_waste).with_commas()
+    needed = Int(warps.cm_for(cloth, 1)).with_commas()
+    how = if mill_turn is none { "" } else { " in whole turns of the mill" }
     fail input.error_at(
       start,
-      "longest_warp is too short: one piece and its loom waste take {needed} cm",
+      "longest_warp is too short: one piece and its loom waste take {needed} cm{how}",
     )
   }
 

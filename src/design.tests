@@ -114,6 +114,32 @@ test "mistakes in an order" {
     == "12: longest_warp is too short: one piece and its loom waste take 53 cm"
 }
 
+test "a mill's turn is a length of at least 1 cm, and doesn't make an order" {
+  (written, cm) = each(("1 cm", 1), ("2 m", 200), ("2147483647 cm", max_count))
+  cloth = parse(sample.replace("  length", "mill_turn = {written}\nlength")).cloth
+  expect cloth.mill_turn == cm and cloth.order is none
+  expect parse(sample).cloth.mill_turn is none
+}
+
+test "mistakes in a mill's turn" {
+  (written, message) = each(
+    ("0 m", "14: a length has to be from 1 to 2,147,483,647"),
+    ("-2 m", "14: a length has to be from 1 to 2,147,483,647"),
+    ("21474837 m", "14: a length can't be over 2,147,483,647 cm"),
+    ("1.5 m", "14: expected cm or m, but found '.'"),
+    ("2", "14: expected cm or m, but found the end of the line"),
+    ("2 mm", "14: expected the end of the line, but found 'm'"),
+    ("2 m\nmill_turn = 2 m", "15: mill_turn is set twice"),
+  )
+  expect problem("  length", "mill_turn = {written}\nlength") == message
+}
+
+test "one piece has to fit the longest warp once it's wound in whole turns" {
+  expect problem("  length", "longest_warp = 60 cm\nmill_turn = 20 cm\nlength") == "none"
+  expect problem("  length", "longest_warp = 59 cm\nmill_turn = {each(20, 60)} cm\nlength")
+    == "12: longest_warp is too short: one piece and its loom waste take 60 cm in whole turns of the mill"
+}
+
 const supply = "supply cream \{\ncone = 25 m\nprice = 42\nstock = 80 cm\n}\n"
 
 test "a supply is kept under its yarn, and leaves the cloth as it was" {

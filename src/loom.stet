@@ -49,9 +49,10 @@ pub type Cloth {
   pub length: Count,
   pub threads_per_cm: Count,
   pub passes_per_cm: Count,
-  pub take_up: Percent,         // the extra yarn that's used in bending over and under
-  pub loom_waste: Centimeters,  // the part of each warp thread that can't be woven
-  pub order: Order? = none,     // none if the design has neither of its settings
+  pub take_up: Percent,          // the extra yarn that's used in bending over and under
+  pub loom_waste: Centimeters,   // the part of each warp thread that can't be woven
+  pub order: Order? = none,      // none if the design has neither of its settings
+  pub mill_turn: Count? = none,  // in cm, if warps are wound in whole turns of a mill
 } where pieces.size > 0
   claim has_unique_names(@pieces)
 
@@ -148,6 +149,13 @@ pub fn Cloth.longest_warp(self) -> Centimeters? {
   claim if @order is some(order) { result == order.longest_warp } else { result is none }
 
   (try @order).longest_warp
+}
+
+// Every warp's length is a multiple of this. With no mill, that's just whole centimeters.
+pub fn Cloth.turn_cm(self) -> Count {
+  claim if @mill_turn is some(turn) { result == turn } else { result == 1 }
+
+  @mill_turn else 1
 }
 
 // The length of warp that one piece uses up.

@@ -1,5 +1,6 @@
 // Plans the warps for an order. A strip's pieces, from all the copies, are woven end to end on the
-// fewest warps that fit, and each warp pays one loom waste.
+// fewest warps that fit, and each warp pays one loom waste. On a mill, each is then rounded up to
+// whole turns, and it's that length which has to fit.
 import ./loom { Cloth, Offset, Strip }
 import ./sharing { Batch, Lot, carried, marked, pieces_in }
 
@@ -15,6 +16,11 @@ spec fn pieces_at(cloth: Cloth, strip: Frozen<Strip>, offset: Offset) -> Int {
 
 // The length of a warp that carries this many pieces.
 pub spec fn length_for(cloth: Cloth, pieces: Int) -> Int {
+  least_for(cloth, pieces).ceil_div(cloth.turn_cm()) * cloth.turn_cm()
+}
+
+// The part of it that the pieces and the loom waste take.
+pub spec fn least_for(cloth: Cloth, pieces: Int) -> Int {
   pieces * piece_length(cloth) + cloth.loom_waste
 }
 
@@ -37,7 +43,8 @@ pub spec fn warps_of(cloth: Cloth, strip: Frozen<Strip>) -> Int {
 
 spec fn warps_for(cloth: Cloth, pieces: Int) -> Int {
   longest = cloth.longest_warp() else return 1
-  pieces.ceil_div(max(1, (longest - cloth.loom_waste) / piece_length(cloth)))
+  room = longest / cloth.turn_cm() * cloth.turn_cm() - cloth.loom_waste
+  pieces.ceil_div(max(1, room / piece_length(cloth)))
 }
 
 // Whether the longest warp has room for one piece and its waste.
@@ -47,7 +54,7 @@ pub fn piece_fits(cloth: Cloth) -> Bool {
       or cloth.longest_warp() is some(longest) and length_for(cloth, 1) <= longest)
 
   longest = cloth.longest_warp() else return true
-  cloth.piece_cm() + cloth.loom_waste <= longest
+  cm_for(cloth, 1) <= longest
 }
 
 // The warps to wind for a strip, in the order that they're numbered.
@@ -102,7 +109,8 @@ fn count(cloth: Cloth, pieces: Int) -> Int {
   claim result == warps_for(cloth, pieces)
 
   longest = cloth.longest_warp() else return 1
-  pieces.ceil_div((longest - cloth.loom_waste) / cloth.piece_cm())
+  in_whole_turns = longest - longest % cloth.turn_cm()
+  pieces.ceil_div((in_whole_turns - cloth.loom_waste) / cloth.piece_cm())
 }
 
 // How long each thread of one of these warps has to be wound.
@@ -110,19 +118,28 @@ pub fn length_cm(cloth: Cloth, batch: Batch) -> i128 {
   spec pieces = pieces_in(batch.lots)
   claim result == length_for(cloth, pieces)
 
-  // After the loom's waste, it's enough for all its pieces, with under a centimeter to spare for
-  // each.
+  // On a mill, it's the fewest whole turns that hold its pieces and the loom's waste.
+  claim if cloth.mill_turn is some(turn) {
+    result % turn == 0 and result - turn < least_for(cloth, pieces) <= result
+  }
+
+  // After the loom's waste, it's enough for all its pieces. What's to spare is under a centimeter
+  // for each, and on a mill, part of a turn.
   spec needed = pieces * cloth.length * (100 + cloth.take_up)
+  spec to_spare = pieces + cloth.turn_cm() - 1
   claim (result - cloth.loom_waste) * cloth.passes_per_cm * 100 >= needed
-  claim pieces == 0 or (result - cloth.loom_waste - pieces) * cloth.passes_per_cm * 100 < needed
+  claim pieces == 0 or (result - cloth.loom_waste - to_spare) * cloth.passes_per_cm * 100 < needed
 
   cm_for(cloth, batch.lots.sum(lot => lot.pieces))
 }
 
-fn cm_for(cloth: Cloth, pieces: Int) -> i128 {
+// The length of a warp for this many pieces.
+pub fn cm_for(cloth: Cloth, pieces: Int) -> i128 {
   claim result == length_for(cloth, pieces)
 
-  i128(pieces) * cloth.piece_cm() + cloth.loom_waste
+  least = i128(pieces) * cloth.piece_cm() + cloth.loom_waste
+  turns = least.div_round(cloth.turn_cm(), :ceiling) else never
+  turns * cloth.turn_cm()
 }
 
 // How many pieces of a strip to weave at each offset, in the order that the cloth first has them.

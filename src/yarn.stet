@@ -21,8 +21,10 @@ pub fn need(cloth: Cloth, yarn: YarnId) -> Need {
     * cloth.pieces.sum(piece => passes_of(piece, cloth.length, yarn) * piece.strip.threads.size)
   claim result.weft_cm * cloth.threads_per_cm * 100 >= crossings * (100 + cloth.take_up)
 
-  // Rounding adds less than a centimeter to each thread of a piece, and to each cloth's weft.
-  claim (result.warp_cm - waste_of(cloth, yarn) - result.threads) * cloth.passes_per_cm * 100
+  // Rounding adds less than a centimeter to each thread of a piece, and to each cloth's weft. A
+  // mill adds less than a turn to each thread of a warp.
+  spec to_spare = result.threads + wound_threads(cloth, yarn) * (cloth.turn_cm() - 1)
+  claim (result.warp_cm - waste_of(cloth, yarn) - to_spare) * cloth.passes_per_cm * 100
     <= result.threads * cloth.length * (100 + cloth.take_up)
   claim (result.weft_cm - copies) * cloth.threads_per_cm * 100 < crossings * (100 + cloth.take_up)
 
@@ -59,7 +61,12 @@ spec fn passes_of(piece: Piece, length: Count, yarn: YarnId) -> Int {
 }
 
 spec fn waste_of(cloth: Cloth, yarn: YarnId) -> Int {
-  cloth.strips().sum(strip => threads_of(strip, yarn) * warps_of(cloth, strip)) * cloth.loom_waste
+  wound_threads(cloth, yarn) * cloth.loom_waste
+}
+
+// A yarn's threads on all the warps.
+spec fn wound_threads(cloth: Cloth, yarn: YarnId) -> Int {
+  cloth.strips().sum(strip => threads_of(strip, yarn) * warps_of(cloth, strip))
 }
 
 // Each of a strip's threads is wound once for each of its warps.

@@ -72,10 +72,51 @@ test "an order pays the loom waste for each warp, and not for each cloth" {
   expect need(order_of(5, 49), 1).warp_cm == 2 * (46 + 42 + 42) + 2 * (42 + 38)
 }
 
+fn on_mill(turn: Count, take cloth: Cloth) -> Cloth {
+  cloth.mill_turn = turn
+  cloth
+}
+
+// With no mill, these warps are 70 and 50 cm long.
+test "a warp is rounded up to whole turns, unless it's whole turns already" {
+  expect warp_lengths(on_mill(25, order_of(5, none))) == [(1, 75), (1, 50)]
+  expect warp_lengths(on_mill(69, order_of(5, none))) == [(1, 138), (1, 69)]
+  expect warp_lengths(on_mill(1, order_of(5, none))) == [(1, 70), (1, 50)]
+}
+
+test "a mill's extra is paid on each warp, and only the warp's total changes" {
+  cloth = order_of(5, 49)
+  expect need(on_mill(7, cloth), 1)
+    == Need { ..need(cloth, 1), warp_cm: 2 * (49 + 42 + 42) + 2 * (42 + 42) }
+}
+
+test "whole turns never take a warp past the longest, so there may be more warps" {
+  expect warp_lengths(on_mill(25, order_of(5, 75))) == [(1, 75), (1, 50)]
+  expect warp_lengths(on_mill(25, order_of(5, 74))) == [(1, 50), (1, 50), (1, 50)]
+}
+
+test "the warps only change where whole turns would make one too long" {
+  for longest_warp in 34..=90 {
+    for turn in 1..=40 {
+      plain = order_of(5, longest_warp)
+      cloth = on_mill(turn, plain)
+      rounded = warp_lengths(plain).map(((count, length)) => (count, length.round_up(turn)))
+      if rounded.all(((_, length)) => length <= longest_warp) {
+        expect warp_lengths(cloth) == rounded
+      } else if 34.round_up(turn) <= longest_warp {
+        expect warp_lengths(cloth).all(((_, length)) => length <= longest_warp)
+      } else {
+        expect not warps.piece_fits(cloth)
+      }
+    }
+  }
+}
+
 test "a strip's total is that of the warps in its plan" {
+  turn = each(1, 5, 7, 17)
   for copies in 1..=12 {
-    for longest_warp in 34..=70 {
-      cloth = order_of(copies, longest_warp)
+    for longest_warp in 34.round_up(turn)..=70 {
+      cloth = on_mill(turn, order_of(copies, longest_warp))
       expect cloth.strips().sum(strip => Int(warps.total_cm(cloth, strip)))
         == warp_lengths(cloth).sum(((count, length)) => count * length)
     }
