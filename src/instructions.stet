@@ -61,7 +61,8 @@ fn winding_lines(cloth: Cloth, strip: Frozen<Strip>) -> List<Text> {
   var lines = List<Text>(), earlier = 0
   for batch in warps.plan(cloth, strip) {
     length = wording.meters(warps.length_cm(cloth, batch))
-    threads = "{wording.threads(strip.threads.size)}, each {length} long"
+    turns = wording.turns(warps.turns(cloth, batch))
+    threads = "{wording.threads(strip.threads.size)}, each {length} long{turns}"
     if cloth.order is none {
       lines.push("  Wind {threads}, for {wording.pieces(batch.lots.sum(lot => lot.pieces))}.")
     } else {

@@ -54,7 +54,9 @@ fn order_section(cloth: Cloth) -> Text {
     for batch in warps.plan(cloth, strip) {
       numbers = wording.warps(earlier, batch.warps)
       length = wording.meters(warps.length_cm(cloth, batch))
-      section.add("  {strip.name} {numbers}: {length}, for {wording.load(strip, batch.lots)}\n")
+      turns = wording.turns(warps.turns(cloth, batch))
+      load = wording.load(strip, batch.lots)
+      section.add("  {strip.name} {numbers}: {length}{turns}, for {load}\n")
       earlier += batch.warps
     }
   }

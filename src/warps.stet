@@ -133,6 +133,17 @@ pub fn length_cm(cloth: Cloth, batch: Batch) -> i128 {
   cm_for(cloth, batch.lots.sum(lot => lot.pieces))
 }
 
+// How many turns of the mill that is, if there's a mill.
+pub fn turns(cloth: Cloth, batch: Batch) -> i128? {
+  claim (result is none) == (cloth.mill_turn is none)
+  claim if result is some(count) and cloth.mill_turn is some(turn) {
+    count * turn == length_for(cloth, pieces_in(batch.lots))
+  }
+
+  turn = try cloth.mill_turn
+  length_cm(cloth, batch) / turn
+}
+
 // The length of a warp for this many pieces.
 pub fn cm_for(cloth: Cloth, pieces: Int) -> i128 {
   claim result == length_for(cloth, pieces)

@@ -41,6 +41,12 @@ pub fn warps(earlier: Int, count: Int) -> Text {
   if count == 1 { "warp {last}" } else { "warps {earlier + 1}-{last}" }
 }
 
+// What follows a warp's length, which is nothing if there's no mill.
+pub fn turns(on_mill: i128?) -> Text {
+  count = on_mill else return ""
+  " ({printable(count).with_noun("turn", "turns")})"
+}
+
 pub fn cloths(count: Count) -> Text { count.with_noun("cloth", "cloths") }
 
 pub fn pieces(count: Int) -> Text { printable(count).with_noun("piece", "pieces") }
