@@ -148,23 +148,33 @@ def read_table(text, read_line):
 
 
 def read_warps(lines):
-    """The length and the marks of each warp, from lines of its numbers, its length and its load."""
+    """The length, marks and turns of each warp, from lines of its numbers, length, turns and load."""
     warps = []
-    for first, last, length, load in lines:
+    for first, last, length, turns, load in lines:
         marks = [mark for count, mark in map(str.split, load.split(" + ")) for _ in range(int(count))]
         assert int(first) == len(warps) + 1 and first != last
         assert not warps or warps[-1][1] != marks
-        warps += [(Fraction(length) * 100, marks)] * (int(last or first) - len(warps))
+        warps += [(Fraction(length) * 100, marks, turns)] * (int(last or first) - len(warps))
     return warps
 
 
-def plan_warps(marks, piece_cm, waste, longest):
+def wind(cm, turn):
+    """Turns the mill, if there is one, until the warp is long enough. Returns its length and turns."""
+    if turn is None:
+        return cm, ""
+    turns = len(range(0, cm, turn))
+    return turns * turn, " (1 turn)" if turns == 1 else f" ({turns} turns)"
+
+
+def plan_warps(marks, piece_cm, waste, longest, turn):
     """Tries one warp, then two, and so on, until the pieces fit when they're dealt round."""
     waiting = sorted(marks, key=marks.index)
-    for count in itertools.count(1):
+    for count in range(1, len(marks) + 1):
         sizes = [len(waiting[at::count]) for at in range(count)]
-        if longest is None or max(sizes) * piece_cm + waste <= longest:
-            return [(size * piece_cm + waste, [waiting.pop(0) for _ in range(size)]) for size in sizes]
+        wound = [wind(size * piece_cm + waste, turn) for size in sizes]
+        if longest is None or all(length <= longest for length, _ in wound):
+            return [(length, [waiting.pop(0) for _ in range(size)], turns)
+                    for size, (length, turns) in zip(sizes, wound)]
 
 
 def follow_instructions(sheet):
@@ -193,12 +203,13 @@ def follow_instructions(sheet):
         to_weave = [mark for count, mark in re.findall(r"Weave (\d+) .* marked (.*)\.", section)
                     for _ in range(int(count))]
         on_loom = read_warps(re.findall(
-            r"For (?:each of warps (?=\d+-)|warp )(\d+)(?:-(\d+))?, .* each ([\d.]+) m long, and weave (.*)\.", head))
-        on_loom += [(Fraction(length) * 100, to_weave) for length in re.findall(r"Wind .* each ([\d.]+) m", head)]
-        assert Counter(to_weave) == Counter(mark for _, marks in on_loom for mark in marks)
+            r"For (?:each of warps (?=\d+-)|warp )(\d+)(?:-(\d+))?, .* each ([\d.]+) m long(.*), and weave (.*)\.", head))
+        on_loom += [(Fraction(length) * 100, to_weave, turns)
+                    for length, turns in re.findall(r"Wind .* each ([\d.]+) m long(.*), for", head)]
+        assert Counter(to_weave) == Counter(mark for _, marks, _ in on_loom for mark in marks)
         warps[head.split()[0]] = on_loom
         for color in warp:
-            wound[color] += sum(length for length, _ in on_loom)
+            wound[color] += sum(length for length, _, _ in on_loom)
         if hand == "right":
             warp, threading = warp[::-1], threading[::-1]
         for piece in pieces:
@@ -326,7 +337,7 @@ def check_buying(table, needed, supplies):
     assert len(lines) == len(rows)
 
 
-def check(seed, lengths=range(1, 121), may_order=False):
+def check(seed, lengths=range(1, 121), may_order=False, has_mill=False):
     random.seed(seed)
     strips = {name: random_strip(name) for name in "ab"}
 
@@ -344,6 +355,8 @@ def check(seed, lengths=range(1, 121), may_order=False):
     copies, longest = random_order(piece_cm, waste) if may_order else (None, None)
     settings = (f"copies = {copies}\n" if copies else "") + (f"longest_warp = {written(longest)}\n" if longest else "")
     copies = copies or 1
+    turn = random.choice([1, 2, 7, 25, 100, piece_cm, piece_cm + waste, longest or 300]) if has_mill else None
+    mill = f"mill_turn = {written(turn)}\n" if turn else ""
     supplies = {yarn: random_supply() for yarn in YARNS} if may_order and random.randrange(3) else {}
     Path("design").write_text(
         "".join(f"yarn {name} = #{color}\n" for name, color in YARNS.items())
@@ -351,7 +364,7 @@ def check(seed, lengths=range(1, 121), may_order=False):
         + "".join(f"supply {yarn} {{\ncone = {written(cone)}\nprice = {price}\nstock = {written(stock)}\n}}\n"
                   for yarn, (cone, price, stock) in reversed(supplies.items()))
         + f"""cloth {{
-          {settings}strips = {layout}
+          {mill}{settings}strips = {layout}
           length = {written_length}
           threads_per_cm = {across}
           passes_per_cm = {along}
@@ -360,6 +373,11 @@ def check(seed, lengths=range(1, 121), may_order=False):
         }}""", "utf-8")
     shutil.rmtree("out", ignore_errors=True)
     command = [os.environ["PROGRAM"], "design", "out", "--zoom", str(zoom)]
+    if longest and wind(piece_cm + waste, turn)[0] > longest:
+        refused = subprocess.run(command, capture_output=True, encoding="utf-8")
+        assert (refused.returncode, refused.stdout) == (1, "") and "longest_warp is too short" in refused.stderr
+        assert not os.path.exists("out")
+        return
     summary = subprocess.run(command, check=True, stdout=subprocess.PIPE, encoding="utf-8").stdout
 
     laid = [(strips[name], [(strips[name].weft[row % len(strips[name].weft)],
@@ -389,18 +407,19 @@ def check(seed, lengths=range(1, 121), may_order=False):
     marks = {}
     for name, offset in pieces * copies:
         marks.setdefault(name, []).append(f"{name}@{offset}" if offset else name)
-    planned = {name: plan_warps(marks[name], piece_cm, waste, longest) for name in marks}
+    planned = {name: plan_warps(marks[name], piece_cm, waste, longest, turn) for name in marks}
     assert list(warps.items()) == list(planned.items())
     if settings:
         _, totals, *lines = sections["ORDER"].splitlines()
         assert figures(totals, "") == [copies, copies * len(pieces)]
-        listed = [re.fullmatch(r"  (\w+) warps? (\d+)(?:-(\d+))?: ([\d.]+) m, for (.*)", line) for line in lines]
+        listed = [re.fullmatch(r"  (\w+) warps? (\d+)(?:-(\d+))?: ([\d.]+) m(.*), for (.*)", line)
+                  for line in (re.sub(r"(?<=\d),(?=\d)", "", line) for line in lines)]
         assert list(planned.items()) == [(name, read_warps(line.groups()[1:] for line in alike))
                                          for name, alike in itertools.groupby(listed, lambda line: line[1])]
 
     for section in sheet.split("\nSTRIP ")[1:]:
         name = section.split()[0]
-        assert settings or figures(section, "Wind")[2] == sum(name == each for each, _ in pieces)
+        assert settings or figures(section, "Wind")[-1] == sum(name == each for each, _ in pieces)
         assert figures(section, "Set") == [across, millimeters(len(strips[name].warp), across)]
         assert figures(section, "Beat") == [along]
         assert set(re.findall(r"pieces? of (\d+)", section)) == {str(length)}
@@ -417,7 +436,8 @@ def check(seed, lengths=range(1, 121), may_order=False):
     for yarn in YARNS:
         threads = copies * sum(strip.warp.count(yarn) for strip, _ in laid)
         widths = [len(strip.warp) for strip, passes in laid for weft, _ in passes if weft == yarn]
-        warp = threads * piece_cm + waste * sum(s.warp.count(yarn) * len(planned[s.name]) for s in used)
+        warp = sum(s.warp.count(yarn) * length for s in used for length, _, _ in planned[s.name])
+        assert turn or warp == threads * piece_cm + waste * sum(s.warp.count(yarn) * len(planned[s.name]) for s in used)
         weft = copies * math.ceil(sum(widths) * stretch / across)
         needs.append([threads, copies * len(widths), warp, weft, warp + weft])
         assert figures(summary, f"{yarn} ") == (needs[-1] if threads or widths else None)
@@ -437,9 +457,9 @@ def check(seed, lengths=range(1, 121), may_order=False):
         assert re.findall(r"join after pass (\d+)", line) == ([str(repeat)] if crosses else [])
 
 
-for seed in range(350):
+for seed in range(500):
     try:
-        check(seed, may_order=seed >= 200)
+        check(seed, may_order=seed >= 200, has_mill=seed >= 350)
     except Exception:
         print(f"seed {seed} failed:\n{Path('design').read_text('utf-8')}")
         raise
