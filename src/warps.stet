@@ -43,8 +43,12 @@ pub spec fn warps_of(cloth: Cloth, strip: Frozen<Strip>) -> Int {
 
 spec fn warps_for(cloth: Cloth, pieces: Int) -> Int {
   longest = cloth.longest_warp() else return 1
-  room = longest / cloth.turn_cm() * cloth.turn_cm() - cloth.loom_waste
-  pieces.ceil_div(max(1, room / piece_length(cloth)))
+  pieces.ceil_div(max(1, most_pieces(cloth, longest)))
+}
+
+// How many pieces there's room for in the whole turns of a warp that's at most `longest`.
+spec fn most_pieces(cloth: Cloth, longest: Int) -> Int {
+  (longest / cloth.turn_cm() * cloth.turn_cm() - cloth.loom_waste) / piece_length(cloth)
 }
 
 // Whether the longest warp has room for one piece and its waste.
@@ -68,18 +72,30 @@ pub fn plan(cloth: Cloth, strip: Frozen<Strip>) -> List<Batch> {
   // None is too long.
   claim if cloth.longest_warp() is some(longest) {
     every batch in result { length_for(cloth, pieces_in(batch.lots)) <= longest }
+  } by {
+    prove every batch in result {
+      if cloth.longest_warp() is some(longest) {
+        length_for(cloth, pieces_in(batch.lots)) <= longest
+      }
+    } by {
+      share_fits(cloth, pieces_of(cloth, strip), pieces_in(batch.lots))
+    }
   }
 
   // With a warp fewer, there'd be none, or the fullest would be too long.
   spec fewer = result.sum(batch => batch.warps) - 1
   claim fewer == 0
-    or fewer > 0
-      and cloth.longest_warp() is some(longest)
-      and length_for(cloth, pieces_of(cloth, strip).ceil_div(fewer)) > longest
+      or fewer > 0
+        and cloth.longest_warp() is some(longest)
+        and length_for(cloth, pieces_of(cloth, strip).ceil_div(fewer)) > longest by {
+    fewer_would_not_fit(cloth, pieces_of(cloth, strip), fewer)
+  }
 
   // Together they're the length that the yarn is bought for.
   claim result.sum(batch => batch.warps * length_for(cloth, pieces_in(batch.lots)))
-    == wound_cm(cloth, strip)
+      == wound_cm(cloth, strip) by {
+    two_lengths_add_up(cloth, result, pieces_of(cloth, strip) / warps_of(cloth, strip))
+  }
 
   sharing.share_out(lots(cloth, strip), count(cloth, count_pieces(cloth, strip)))
 }
@@ -128,7 +144,11 @@ pub fn length_cm(cloth: Cloth, batch: Batch) -> i128 {
   spec needed = pieces * cloth.length * (100 + cloth.take_up)
   spec to_spare = pieces + cloth.turn_cm() - 1
   claim (result - cloth.loom_waste) * cloth.passes_per_cm * 100 >= needed
-  claim pieces == 0 or (result - cloth.loom_waste - to_spare) * cloth.passes_per_cm * 100 < needed
+  claim pieces == 0
+      or (result - cloth.loom_waste - to_spare) * cloth.passes_per_cm * 100 < needed by {
+    prove result - cloth.loom_waste - to_spare <= pieces * (piece_length(cloth) - 1)
+    prove pieces == 0 or pieces * (piece_length(cloth) - 1) * cloth.passes_per_cm * 100 < needed
+  }
 
   cm_for(cloth, batch.lots.sum(lot => lot.pieces))
 }
@@ -182,6 +202,81 @@ fn count_by_offset(cloth: Cloth, strip: Frozen<Strip>) -> Map<Offset, Int> {
   }
 
   counts
+}
+
+proof fn fits_just_if_room(cloth: Cloth, longest: Int, pieces: Int) {
+  require longest >= 0, pieces > 0
+  claim (length_for(cloth, pieces) <= longest) == (pieces <= most_pieces(cloth, longest))
+
+  turn = cloth.turn_cm()
+  prove (length_for(cloth, pieces) <= longest)
+    == (least_for(cloth, pieces) <= longest / turn * turn)
+}
+
+proof fn share_fits(cloth: Cloth, pieces: Int, share: Int) {
+  require piece_fits(cloth),
+    pieces > 0,
+    0 < share <= pieces.ceil_div(max(1, warps_for(cloth, pieces)))
+  claim if cloth.longest_warp() is some(longest) { length_for(cloth, share) <= longest }
+
+  if cloth.longest_warp() is some(longest) {
+    fits_just_if_room(cloth, longest, 1)
+    fits_just_if_room(cloth, longest, share)
+  }
+}
+
+proof fn fewer_would_not_fit(cloth: Cloth, pieces: Int, fewer: Int) {
+  require pieces > 0, fewer == warps_for(cloth, pieces) - 1
+  claim fewer == 0
+    or fewer > 0
+      and cloth.longest_warp() is some(longest)
+      and length_for(cloth, pieces.ceil_div(fewer)) > longest
+
+  if fewer > 0 and cloth.longest_warp() is some(longest) {
+    fits_just_if_room(cloth, longest, pieces.ceil_div(fewer))
+  }
+}
+
+// Each warp has `fewest` pieces or one more, so the pieces that are over count the longer warps.
+proof fn two_lengths_add_up(cloth: Cloth, batches: [Batch], fewest: Int) {
+  require every batch in batches { fewest <= pieces_in(batch.lots) <= fewest + 1 }
+
+  spec warps = batches.sum(batch => batch.warps)
+  spec longer = batches.sum(batch => batch.warps * pieces_in(batch.lots)) - warps * fewest
+  claim batches.sum(batch => batch.warps * length_for(cloth, pieces_in(batch.lots)))
+    == longer * length_for(cloth, fewest + 1) + (warps - longer) * length_for(cloth, fewest)
+
+  step = length_for(cloth, fewest + 1) - length_for(cloth, fewest)
+  sum_in_parts(
+    batches,
+    batch => batch.warps * length_for(cloth, pieces_in(batch.lots)),
+    batch => batch.warps * pieces_in(batch.lots),
+    step,
+    batch => batch.warps,
+    length_for(cloth, fewest) - fewest * step,
+  )
+}
+
+// The length that a strip's pieces and the loom waste take, on all its warps.
+pub spec fn least_cm(cloth: Cloth, strip: Frozen<Strip>) -> Int {
+  pieces_of(cloth, strip) * piece_length(cloth) + warps_of(cloth, strip) * cloth.loom_waste
+}
+
+pub proof fn mill_adds_under_a_turn_to_each(cloth: Cloth, strip: Frozen<Strip>) {
+  require cloth.pieces.any(piece => piece.strip == strip)
+  claim 0
+    <= wound_cm(cloth, strip) - least_cm(cloth, strip)
+    <= warps_of(cloth, strip) * (cloth.turn_cm() - 1)
+
+  warps = warps_of(cloth, strip)
+  prove warps >= 1
+  fewest = pieces_of(cloth, strip) / warps
+  longer = pieces_of(cloth, strip) % warps
+  extra = length_for(cloth, fewest) - least_for(cloth, fewest)
+  longer_extra = length_for(cloth, fewest + 1) - least_for(cloth, fewest + 1)
+  prove 0 <= extra < cloth.turn_cm() and 0 <= longer_extra < cloth.turn_cm()
+  prove wound_cm(cloth, strip) - least_cm(cloth, strip)
+    == longer * longer_extra + (warps - longer) * extra
 }
 
 pub proof fn sum_in_parts<T: Exact>(

@@ -1,6 +1,6 @@
 // Works out how much yarn an order takes.
 import ./loom { Cloth, Count, Piece, Strip, YarnId }
-import ./warps { warps_of, wound_cm }
+import ./warps { least_cm, warps_of, wound_cm }
 
 // What an order takes of one yarn. `threads` and `passes` are counted over all its pieces.
 pub data Need { threads: i128, passes: i128, warp_cm: i128, weft_cm: i128 }
@@ -41,7 +41,7 @@ pub fn need(cloth: Cloth, yarn: YarnId) -> Need {
   }
 
   prove threads == cloth.pieces.sum(piece => threads_of(piece.strip, yarn))
-  proof warps_add_up(cloth, cloth.strips(), yarn)
+  proof warp_is_just_enough(cloth, yarn, cloth.copies() * threads)
   copies: i128 = cloth.copies()
   Need {
     threads: copies * threads,
@@ -117,22 +117,62 @@ proof fn threads_add_up(pieces: [Piece], strips: [Frozen<Strip>], yarn: YarnId) 
   }
 }
 
+proof fn warp_is_just_enough(cloth: Cloth, yarn: YarnId, threads: Int) {
+  require threads == cloth.copies() * cloth.pieces.sum(piece => threads_of(piece.strip, yarn))
+
+  spec woven = cloth.strips().sum(strip => threads_of(strip, yarn) * wound_cm(cloth, strip))
+    - waste_of(cloth, yarn)
+  spec to_spare = threads + wound_threads(cloth, yarn) * (cloth.turn_cm() - 1)
+  spec needed = threads * cloth.length * (100 + cloth.take_up)
+  claim woven * cloth.passes_per_cm * 100 >= needed
+  claim (woven - to_spare) * cloth.passes_per_cm * 100 <= needed
+
+  warps_add_up(cloth, cloth.strips(), yarn)
+  piece_cm = warps.piece_length(cloth)
+  prove threads >= 0
+  prove woven >= threads * piece_cm and woven - to_spare <= threads * (piece_cm - 1)
+  prove threads * piece_cm * cloth.passes_per_cm * 100 >= needed
+  prove threads * (piece_cm - 1) * cloth.passes_per_cm * 100 <= needed
+}
+
+// A yarn's warp is what its pieces and the loom waste take, and under a turn more for each thread.
 proof fn warps_add_up(cloth: Cloth, strips: [Frozen<Strip>], yarn: YarnId) {
   require strips.all_distinct(strip => strip),
-    every piece in cloth.pieces { strips.has(piece.strip) }
+    every piece in cloth.pieces { strips.has(piece.strip) },
+    every strip in strips { cloth.pieces.any(piece => piece.strip == strip) }
 
   spec piece_cm = warps.piece_length(cloth)
-  claim strips.sum(strip => threads_of(strip, yarn) * wound_cm(cloth, strip))
-    == cloth.copies() * cloth.pieces.sum(piece => threads_of(piece.strip, yarn)) * piece_cm
-      + strips.sum(strip => threads_of(strip, yarn) * warps_of(cloth, strip)) * cloth.loom_waste
+  spec wound = strips.sum(strip => threads_of(strip, yarn) * warps_of(cloth, strip))
+  spec least = cloth.copies() * cloth.pieces.sum(piece => threads_of(piece.strip, yarn)) * piece_cm
+    + wound * cloth.loom_waste
+  claim least
+    <= strips.sum(strip => threads_of(strip, yarn) * wound_cm(cloth, strip))
+    <= least + wound * (cloth.turn_cm() - 1)
 
   threads_add_up(cloth.pieces, strips, yarn)
   warps.sum_in_parts(
     strips,
-    strip => threads_of(strip, yarn) * wound_cm(cloth, strip),
+    strip => threads_of(strip, yarn) * least_cm(cloth, strip),
     strip => threads_of(strip, yarn) * cloth.pieces.count(piece => piece.strip == strip),
     cloth.copies() * piece_cm,
     strip => threads_of(strip, yarn) * warps_of(cloth, strip),
     cloth.loom_waste,
   )
+  extras_add_up(cloth, strips, yarn)
+}
+
+proof fn extras_add_up(cloth: Cloth, strips: [Frozen<Strip>], yarn: YarnId) {
+  require every strip in strips { cloth.pieces.any(piece => piece.strip == strip) }
+
+  spec extra = strips.sum(strip => threads_of(strip, yarn) * wound_cm(cloth, strip))
+    - strips.sum(strip => threads_of(strip, yarn) * least_cm(cloth, strip))
+  spec wound = strips.sum(strip => threads_of(strip, yarn) * warps_of(cloth, strip))
+  claim 0 <= extra <= wound * (cloth.turn_cm() - 1)
+
+  decreases strips.size
+
+  if strips.last() is some(last) {
+    extras_add_up(cloth, strips[..strips.size - 1], yarn)
+    warps.mill_adds_under_a_turn_to_each(cloth, last)
+  }
 }
