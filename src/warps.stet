@@ -209,10 +209,13 @@ proof fn fits_just_if_room(cloth: Cloth, longest: Int, pieces: Int) {
   claim (length_for(cloth, pieces) <= longest) == (pieces <= most_pieces(cloth, longest))
 
   turn = cloth.turn_cm()
+
+  // Rounding a warp up to whole turns comes to the same as rounding its limit down.
   prove (length_for(cloth, pieces) <= longest)
     == (least_for(cloth, pieces) <= longest / turn * turn)
 }
 
+// No warp that has an even share of the pieces is too long.
 proof fn share_fits(cloth: Cloth, pieces: Int, share: Int) {
   require piece_fits(cloth),
     pieces > 0,
@@ -221,6 +224,8 @@ proof fn share_fits(cloth: Cloth, pieces: Int, share: Int) {
 
   if cloth.longest_warp() is some(longest) {
     fits_just_if_room(cloth, longest, 1)
+
+    // There's room for a piece, so there are enough warps that no share is over the room.
     fits_just_if_room(cloth, longest, share)
   }
 }

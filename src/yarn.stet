@@ -132,6 +132,8 @@ proof fn warp_is_just_enough(cloth: Cloth, yarn: YarnId, threads: Int) {
   prove threads >= 0
   prove woven >= threads * piece_cm and woven - to_spare <= threads * (piece_cm - 1)
   prove threads * piece_cm * cloth.passes_per_cm * 100 >= needed
+
+  // A piece's length was rounded up, so a centimeter less would be too short.
   prove threads * (piece_cm - 1) * cloth.passes_per_cm * 100 <= needed
 }
 
