@@ -105,6 +105,22 @@ mistake if one piece and its loom waste don't fit. ORDER lists the warps, and so
 YARN covers the whole order. Its threads, passes and weft are one cloth's times the copies, and its
 warp is just what's wound. CLOTH, the pictures and the warnings are those of one cloth.
 
+## Winding on a mill
+
+A warping mill measures in whole turns. To allow for that, give the cloth the length of one turn:
+
+    mill_turn = 2 m                       // at least 1 cm
+
+Each warp, with its loom waste, is then rounded up to whole turns, and YARN and TO BUY count it as
+it's wound. The extra is waste, and no more pieces are woven from it. ORDER and the instructions give
+the turns after each length, but this setting alone doesn't make an order:
+
+    ground warps 1-12: 30.00 m (15 turns), for 13 ground
+    Wind 20 threads, each 3.00 m long (2 turns), for 2 pieces.
+
+It's the wound length that has to fit `longest_warp`. So with a limit of 30 m and a mill of 4 m, no
+warp is over 28 m, which may take more warps. It's a mistake if one piece's warp would be too long.
+
 ## Buying by the cone
 
 After a yarn and before the cloth, you may say how that yarn is sold:
@@ -135,8 +151,8 @@ accepted at all is only tested.
 | Sequences | Repeating, filling, reversing, mirroring, interleaving and runs of frames give the right number of items, each in its place. A lift has just the frames that it's given. | That each word calls the right one of these, with the right size, and joining the parts of a line. |
 | Offsets | A number is read as it's written. A row of `*` and `@`, such as `@4*2@-1`, repeats what's before it just that often, and moves each piece by just the sum of its offsets. | The rest of reading a design: names, brackets, colors, units, and passing each setting to its strip, supply or cloth. |
 | Names | No two strips of a cloth share a name, whatever the design says. | The message that refuses a name. |
-| Yarn | Each yarn's count of threads and passes is exact, for all the copies. Its length is never less than the order takes, with the take-up and waste that you gave, and is over only by rounding up to centimeters. | Printing the table, and its "all yarns" line. |
-| Warps | A strip's warps carry exactly the pieces that the order needs, mark by mark. None is over `longest_warp`, and one warp fewer wouldn't do. Each is long enough for its pieces and one loom waste, with less than a centimeter to spare for each piece. The warps add up to just the warp in each yarn's total. | The order of the warps and of their marks, which share a line, and printing their numbers, lengths and pieces. |
+| Yarn | Each yarn's count of threads and passes is exact, for all the copies. Its length is never less than the order takes, with the take-up and waste that you gave, and is over only by rounding up to centimeters, and on a mill by less than a turn on each thread of a warp. | Printing the table, and its "all yarns" line. |
+| Warps | A strip's warps carry exactly the pieces that the order needs, mark by mark. None is over `longest_warp` as it's wound, and one warp fewer wouldn't do. Each is long enough for its pieces and one loom waste, with less than a centimeter to spare for each piece, and on a mill, part of a turn. On a mill it's a whole number of turns, and one turn fewer wouldn't hold the loom waste and the pieces, each in whole centimeters. Its count of turns is exact. The warps add up to just the warp in each yarn's total. | The order of the warps and of their marks, which share a line, and printing their numbers, lengths, turns and pieces. |
 | Cones | Given a yarn's need and its supply, the stock and the cones cover the warp and the weft, and one cone fewer wouldn't. What's left over and the cost are exact. | Finding each yarn's supply, the table and its sums, and that each figure is held to 10^18 as it's printed. |
 | Prices | For a given cloth, the text of the instructions is the same whatever the supplies. | That reading a supply leaves the cloth alone, that this text and the cloth's pictures are all that's saved, and noticing a design in the folder. |
 | Warnings | Every overlong span of a piece, warp or weft, lies in a warned span on the same side, at any offset and across the join between repeats. So does a thread or a pass that the pattern never binds. Each warned span is in the pattern, ends where it's said to, lies on the side that's named, is too long or never bound, and is listed once. | Printing each strip's spans, gathered into lines, and their wording and numbering. |
@@ -147,10 +163,11 @@ are being planned, and each row of a picture has the right width. A slip there w
 The default zoom, the exit codes and saving the files are only tested. The tests of saving try a kill,
 a power cut, a failing disk and a second run.
 
-Beside the unit tests, test/model.py weaves 350 random designs and one long cloth on a plain loom of
+Beside the unit tests, test/model.py weaves 500 random designs and one long cloth on a plain loom of
 its own. It compares every pixel of cloth.png, the color and marks of each crossing in the close-ups,
 the sizes, the yarn table and every warning. It also follows the instructions from the weaver's seat,
 to see that they make the same cloth, the same way round, from the same warp, and that the weft goes
-round the edge thread at every turn, whichever side the shuttle starts on. The last 150 designs may
-have an order and supplies. For those it shares out the pieces one at a time, and compares ORDER,
-TO BUY and each warp in the instructions.
+round the edge thread at every turn, whichever side the shuttle starts on. The last 300 designs may
+have an order and supplies, and the last 150 have a mill. For those it shares out the pieces one at a
+time, counts the mill's turns, and compares ORDER, TO BUY and each warp in the instructions. If one
+piece's turns would be over the longest warp, it expects the design to be refused.
