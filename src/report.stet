@@ -17,9 +17,10 @@ data YarnRow { id: YarnId, name: Text, need: yarn.Need }
 pub data NoSupply { yarn: Text }
 
 pub fn summary(cloth: Cloth) -> Summary {
+  totals = warps.totals(cloth)
   var rows = List<YarnRow>()
   for id, defined in cloth.yarns {
-    need = yarn.need(cloth, id)
+    need = yarn.need(cloth, id, totals)
     if need.threads > 0 or need.passes > 0 { rows.push(YarnRow { id, name: defined.name, need }) }
   }
 

@@ -100,8 +100,23 @@ pub fn plan(cloth: Cloth, strip: Frozen<Strip>) -> List<Batch> {
   sharing.share_out(lots(cloth, strip), count(cloth, count_pieces(cloth, strip)))
 }
 
-// How long all of a strip's warps are together, without listing them.
-pub fn total_cm(cloth: Cloth, strip: Frozen<Strip>) -> i128 {
+// How long all of a strip's warps are together.
+pub data Total { strip: Frozen<Strip>, cm: i128 }
+
+pub spec fn are_totals_of(cloth: Cloth, all: [Total]) -> Bool {
+  all.size == cloth.strips().size and every at, strip in cloth.strips() {
+    all[at].strip == strip and all[at].cm == wound_cm(cloth, strip)
+  }
+}
+
+pub fn totals(cloth: Cloth) -> List<Total> {
+  require piece_fits(cloth)
+  claim are_totals_of(cloth, result)
+
+  cloth.strips().map(strip => Total { strip, cm: total_cm(cloth, strip) })
+}
+
+fn total_cm(cloth: Cloth, strip: Frozen<Strip>) -> i128 {
   require piece_fits(cloth)
   proved require cloth.pieces.any(piece => piece.strip == strip)
   claim result == wound_cm(cloth, strip)

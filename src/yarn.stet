@@ -5,8 +5,9 @@ import ./warps { least_cm, warps_of, wound_cm }
 // What an order takes of one yarn. `threads` and `passes` are counted over all its pieces.
 pub data Need { threads: i128, passes: i128, warp_cm: i128, weft_cm: i128 }
 
-pub fn need(cloth: Cloth, yarn: YarnId) -> Need {
-  require warps.piece_fits(cloth)
+// `totals` are the same for every yarn, so they're worked out just once.
+pub fn need(cloth: Cloth, yarn: YarnId, totals: [warps.Total]) -> Need {
+  proved require warps.are_totals_of(cloth, totals)
 
   spec copies = cloth.copies()
   claim result.threads == copies * cloth.pieces.sum(piece => threads_of(piece.strip, yarn))
@@ -46,7 +47,7 @@ pub fn need(cloth: Cloth, yarn: YarnId) -> Need {
   Need {
     threads: copies * threads,
     passes: copies * passes,
-    warp_cm: warp_cm(cloth, yarn),
+    warp_cm: warp_cm(cloth, yarn, totals),
     weft_cm: copies * cloth.with_take_up(crossed, cloth.threads_per_cm),
   }
 }
@@ -70,17 +71,19 @@ spec fn wound_threads(cloth: Cloth, yarn: YarnId) -> Int {
 }
 
 // Each of a strip's threads is wound once for each of its warps.
-fn warp_cm(cloth: Cloth, yarn: YarnId) -> i128 {
-  require warps.piece_fits(cloth)
+fn warp_cm(cloth: Cloth, yarn: YarnId, totals: [warps.Total]) -> i128 {
+  proved require warps.are_totals_of(cloth, totals)
   claim result == cloth.strips().sum(strip => threads_of(strip, yarn) * wound_cm(cloth, strip))
 
-  var total: i128 = 0
-  for strip in cloth.strips() {
-    threads = count_threads(strip, yarn)
-    if threads > 0 { total += threads * warps.total_cm(cloth, strip) }
+  var cm: i128 = 0
+  for at, total in totals {
+    invariant cm
+      == cloth.strips()[..at].sum(strip => threads_of(strip, yarn) * wound_cm(cloth, strip))
+
+    cm += count_threads(total.strip, yarn) * total.cm
   }
 
-  total
+  cm
 }
 
 fn count_threads(strip: Strip, yarn: YarnId) -> Int {
