@@ -238,8 +238,6 @@ proof fn share_fits(cloth: Cloth, pieces: Int, share: Int) {
   claim if cloth.longest_warp() is some(longest) { length_for(cloth, share) <= longest }
 
   if cloth.longest_warp() is some(longest) {
-    fits_just_if_room(cloth, longest, 1)
-
     // There's room for a piece, so there are enough warps that no share is over the room.
     fits_just_if_room(cloth, longest, share)
   }

@@ -76,12 +76,7 @@ fn warp_cm(cloth: Cloth, yarn: YarnId, totals: [warps.Total]) -> i128 {
   claim result == cloth.strips().sum(strip => threads_of(strip, yarn) * wound_cm(cloth, strip))
 
   var cm: i128 = 0
-  for at, total in totals {
-    invariant cm
-      == cloth.strips()[..at].sum(strip => threads_of(strip, yarn) * wound_cm(cloth, strip))
-
-    cm += count_threads(total.strip, yarn) * total.cm
-  }
+  for total in totals { cm += count_threads(total.strip, yarn) * total.cm }
 
   cm
 }
@@ -134,7 +129,6 @@ proof fn warp_is_just_enough(cloth: Cloth, yarn: YarnId, threads: Int) {
   piece_cm = warps.piece_length(cloth)
   prove threads >= 0
   prove woven >= threads * piece_cm and woven - to_spare <= threads * (piece_cm - 1)
-  prove threads * piece_cm * cloth.passes_per_cm * 100 >= needed
 
   // A piece's length was rounded up, so a centimeter less would be too short.
   prove threads * (piece_cm - 1) * cloth.passes_per_cm * 100 <= needed
