@@ -139,29 +139,58 @@ line on standard error tells you to take it out.
 
 ## What's proved, and what's tested
 
-Each of these is proved for every input, as far as its last column says. The claims are about runs
-that finish, so they don't rule out a design that's too large for memory. That a sound design is
-accepted at all is only tested.
+These rules are proved for every design:
 
-| About | Proved | Only tested |
-|-|-|-|
-| Crossings | Each shows the warp thread if its frame is lifted, and otherwise the weft, with every piece in its place and at its offset. | Laying them out as the pixels of cloth.png, and PNG's format. |
-| Close-ups | Each strip of the cloth gets one, under its own name, and no two of their file names differ only in capitals. Each of its crossings has the color of the thread on top. | Laying those out as pixels, the shading, and the pink marks. |
-| Leftovers | Nothing is deleted: the program only reads, locks, makes folders and saves. Given a list of the folder and a list of what was saved, each strip-*.png in the folder is either saved or a leftover, and never both. | Listing the folder, finding a saved file under its old capitals, that a save changes no leftover, and printing them in order. |
-| Sequences | Repeating, filling, reversing, mirroring, interleaving and runs of frames give the right number of items, each in its place. A lift has just the frames that it's given. | That each word calls the right one of these, with the right size, and joining the parts of a line. |
-| Offsets | A number is read as it's written. A row of `*` and `@`, such as `@4*2@-1`, repeats what's before it just that often, and moves each piece by just the sum of its offsets. | The rest of reading a design: names, brackets, colors, units, and passing each setting to its strip, supply or cloth. |
-| Names | No two strips of a cloth share a name, whatever the design says. | The message that refuses a name. |
-| Yarn | Each yarn's count of threads and passes is exact, for all the copies. Its length is never less than the order takes, with the take-up and waste that you gave, and is over only by rounding up to centimeters, and on a mill by less than a turn on each thread of a warp. | Printing the table, and its "all yarns" line. |
-| Warps | A strip's warps carry exactly the pieces that the order needs, mark by mark. None is over `longest_warp` as it's wound, and one warp fewer wouldn't do. Each is long enough for its pieces and one loom waste, with less than a centimeter to spare for each piece, and on a mill, part of a turn. On a mill it's a whole number of turns, and one turn fewer wouldn't hold the loom waste and the pieces, each in whole centimeters. Its count of turns is exact. The warps add up to just the warp in each yarn's total. | The order of the warps and of their marks, which share a line, and printing their numbers, lengths, turns and pieces. |
-| Cones | Given a yarn's need and its supply, the stock and the cones cover the warp and the weft, and one cone fewer wouldn't. What's left over and the cost are exact. | Finding each yarn's supply, the table and its sums, and that each figure is held to 10^18 as it's printed. |
-| Prices | For a given cloth, the text of the instructions is the same whatever the supplies. | That reading a supply leaves the cloth alone, that this text and the cloth's pictures are all that's saved, and noticing a design in the folder. |
-| Warnings | Every overlong span of a piece, warp or weft, lies in a warned span on the same side, at any offset and across the join between repeats. So does a thread or a pass that the pattern never binds. Each warned span is in the pattern, ends where it's said to, lies on the side that's named, is too long or never bound, and is listed once. | Printing each strip's spans, gathered into lines, and their wording and numbering. |
-| Instructions | The number of pieces to weave at each offset is the number in the cloth, times the copies. The list of passes behind each table, when it's repeated, gives the whole piece. Folding a list into repeated rows loses nothing and changes nothing. | Writing out the tables, how often to go through them, which way round to thread, catching the edge thread, naming each close-up, and the order of sewing. |
+- **Crossings.** Each shows the warp thread if its frame is lifted, and otherwise the weft. That holds
+  in the close-ups, and in the cloth, where every piece is in its place and at its offset.
+- **Sequences.** Repeating, filling, reversing, mirroring, interleaving and runs of frames give the
+  right number of items, each in its place. A lift has just the frames that it's given.
+- **Numbers and offsets.** A number is read as it's written. A row such as `@4*2@-1` repeats what's
+  before it just that often, and moves each piece by the sum of its offsets.
+- **Names.** No two strips of a cloth share a name. Each gets a close-up that's named for it, and no
+  two of those file names differ only in capitals.
+- **Warnings.** Every overlong span is warned of, in the warp or the weft, at any offset and across
+  the join between repeats. So is a thread or a pass that the pattern never binds. Each span that's
+  warned of is too long or never bound, lies just where and on the side that's said, and is listed
+  once. The warnings go by the pattern, so a short cloth may end before a span or a binding.
+- **Warps.** A strip's warps carry exactly the pieces that the order needs, mark by mark. Each holds
+  its pieces and one loom waste. None is over `longest_warp` as it's wound, and one warp fewer
+  wouldn't do. The order of the warps, and of the marks on them, is only tested.
+- **The mill.** Each warp is a whole number of turns, and one turn fewer wouldn't hold it. Its count
+  of turns is exact.
+- **Yarn.** Each yarn's count of threads and passes is exact, for all the copies. Its warp is just
+  what's wound. Its warp and weft are never less than the order takes, with your take-up and loom
+  waste, and are more only by rounding up to centimeters and turns.
+- **Cones.** Your stock and the cones cover a yarn's warp and weft, and one cone fewer wouldn't.
+  What's left over and the cost are exact. Matching each yarn to its supply is only tested.
+- **Instructions.** The number of pieces to weave at each offset is the number in the cloth, times the
+  copies. The passes in a table, when they're repeated, give the whole piece. Shortening a table into
+  repeated rows changes nothing.
+- **Prices.** For a given cloth, the instructions are the same whatever the supplies. That prices
+  reach the folder in no other way is only tested, as is noticing that the design is there.
+- **Leftovers.** No file is removed, though a save replaces any file of the same name. Each
+  strip-*.png that's found in the folder counts as saved or as a leftover, and never both. Finding
+  them, matching them to files saved under old capitals, and leaving them unchanged are only tested.
 
-Checked at run time: a yarn's id is in the cloth's list, no sum overflows, a piece fits the warps that
-are being planned, and each row of a picture has the right width. A slip there would stop the program.
-The default zoom, the exit codes and saving the files are only tested. The tests of saving try a kill,
-a power cut, a failing disk and a second run.
+Wherever a rule says that one fewer wouldn't do, it counts each piece's warp as rounded up to a whole
+centimeter, and each cloth's weft too. Those parts of a centimeter add up, so an order can take a
+turn, a warp or a cone more than its exact lengths would.
+
+The proofs cover the working out. What comes before and after it is only tested:
+
+- **Reading the design,** apart from the rules above. That includes names, brackets, colors and units,
+  what each word such as `mirror` stands for, giving each setting to its strip, supply or cloth, and
+  accepting a sound design at all.
+- **Printing.** That includes every figure and warning as it's written out, the "all yarns" lines and
+  the limit of 10^18. In the instructions it includes the tables, how often to go through them, which
+  way round to thread, catching the edge thread, naming each close-up, and the order of sewing.
+- **Drawing.** That's turning crossings into pixels, the zoom, the shading, the pink marks and PNG's
+  format.
+- **Saving, and the exit codes.** These tests try a kill, a power cut, a failing disk and a second run.
+
+Nor is it proved that a run finishes. A design may be too large for memory. And a few things are
+checked as the program runs, and would stop it if they were wrong: that a yarn is in the cloth's list,
+no sum overflows, a piece fits its warp, and each row of a picture has the right width.
 
 Beside the unit tests, test/model.py weaves 500 random designs and one long cloth on a plain loom of
 its own. It compares every pixel of cloth.png, the color and marks of each crossing in the close-ups,
