@@ -55,3 +55,55 @@ Each of these was seen, and could be as you want it.
 7. **Should warnings go by the cloth's length?** `lifts = 1*5 2*5` on `threading = 1..2`, for 5 passes,
    binds no warp thread and gets no warning. `lifts = (1 2)*10 1*8`, for 10 passes, is warned of a span
    that's never woven. Both need a sample that's shorter than its lifts.
+
+## 2027-01-09, second review, at ffbdb88
+
+One more long wait was found, of the same kind as the first, which is still there, since no code has
+changed. There was no panic, no lost file and no wrong answer.
+
+### What was tried
+- 9,922 designs with up to three slips each, such as a lost sign, an odd number or an invisible
+  character. 2,768 were woven. The rest exited with 1 and one line, and saved nothing. Only how they
+  ended was checked.
+- Designs that are large in one way: 5,000 yarns, 2,000 strips, 500 offsets in an order of a million,
+  3,000 chained `let`s, 100,000 passes written out, and 32 pieces of 550 cm. None took over 5 s.
+- Sixteen pictures, up to 72,000 pixels wide and 3,200,000 long, all opened in Go's PNG reader.
+- Ctrl-C, a hang-up and two kinds of kill as each of four files was saved, and a limit on file size.
+  Each left the old files or UNFINISHED, and the next run mended the folder and left no stray file.
+- Options in any order, odd folder names, full or closed output, output sent to instructions.txt, a
+  backup made of hard links, very long strip names, and designs in UTF-16 and Latin-1.
+
+### Bug: a folder that can't be used takes a minute and a half to be reported
+Make tmp/wide.weave as in the review above, but with no supply, so that it's a sound design. Then name
+a file where the folder should be:
+
+    touch tmp/taken
+    time tmp/main tmp/wide.weave tmp/taken
+
+- **Right answer:** "can't save tmp/taken: it isn't a folder" within a second or so, since that's so
+  from the start. A small design gets that answer at once.
+- **What it did:** it worked in silence for 1 min 31 s, and then said so, exited with 2 and kept none
+  of the work. It's the same if the design's own name is given as the folder.
+
+### For the owner to decide
+Each of these was seen, and could be as you want it. They go on from the seven above.
+
+8. **Should a warning give the passes of the piece that's woven?** In examples/loose.weave, set
+   `strips = rib@6`. The instructions warn of passes 10-15, and just below say to count passes "from
+   the start of a piece". In that piece the span is on passes 4-9. Only NOTES.md says why.
+9. **Should a miscount between `weft` and `lifts` be pointed out,** as one between `warp` and
+   `threading` is? In examples/order.weave, change the last `plain*70` to `plain*69`. With 352 wefts
+   and 350 lifts, the inlay slips two passes further from its lurex in each repeat. Nothing is said.
+10. **Should seams and cutting be allowed for?** Twelve pieces of 10 cm are called 120.0 cm wide when
+    "sewn side by side". A warp of 29.10 m is just 13 pieces and the loom waste, with nothing between
+    them for a hem or a fringe. Only NOTES.md says so.
+11. **Should every kind of line break end a comment?** In examples/order.weave, put a comment before
+    `copies = 40`, and end it with a lone CR or with U+2028, Unicode's line separator. The setting is
+    taken as part of the comment, so it buys 5 cones for one cloth, and not 190. ORDER does say
+    "1 cloth". After anything but a comment, a lone CR doesn't end a line either.
+12. **Should a slow run replace the files of one that began later?** Start examples/order.weave with
+    `20 m` typed for `200 cm`, mend the design, and run it again into the same folder. Both succeed, and
+    the weavers' folder ends up with the 20 m cloth, since the first run finishes last.
+13. **Should a link in the folder be accepted as the design?** If d.weave is a link to a design that's
+    kept elsewhere, `weave d.weave out` works. `weave d.weave .` exits with 2, "access is denied", and
+    advice to edit package.stet, which a user can't follow.
