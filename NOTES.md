@@ -1,10 +1,7 @@
 # Notes
 
 ## Open questions
-- May whole turns of the mill take a warp past `longest_warp`? For now they may not, by rule 11. With
-  `longest_warp = 30 m` and `mill_turn = 4 m`, a warp of 29.10 m would be wound as 32 m. So the
-  pieces go on warps of up to 28 m, and more of them. If even one piece's warp would be too long,
-  that's a mistake.
+None.
 
 ## Rules that must always hold
 1. The color at every crossing is that of the thread on top: the warp thread if its frame is lifted
@@ -23,7 +20,7 @@
 10. After a run that succeeds and can list the folder, each strip-*.png there is named either in the
     instructions or as a leftover, never both, and no leftover has been changed or removed.
 11. The warps carry exactly the pieces that the order needs, mark by mark. None is over longest_warp
-    as it's wound, and fewer warps wouldn't do.
+    as it's wound, even in whole turns of the mill, and fewer warps wouldn't do.
 12. My stock and cones always cover all that the weavers are told to wind and weave, and one cone
     fewer wouldn't.
 13. No price, cost or stock appears in the weavers' folder.
