@@ -196,3 +196,43 @@ test "a damaged design is read or refused, and never crashes" (position: u16, ne
     return
   }
 }
+
+table LineBreak       | written: Str {
+  lf                  | "\n"
+  cr                  | "\r"
+  cr_lf               | "\r\n"
+  vertical_tab        | "\u{b}"
+  form_feed           | "\u{c}"
+  next_line           | "\u{85}"
+  line_separator      | "\u{2028}"
+  paragraph_separator | "\u{2029}"
+}
+
+data LineEnd { has_comment: Bool, line_break: LineBreak }
+
+type LineEnds = List<LineEnd> where it.size > 0
+type Meaning = sound(Design) | mistake(Text)
+
+fn meaning(source: Str) -> Meaning {
+  :sound(parse(source) catch e { return :mistake("{e.line}:{e.column}: {e.message}") })
+}
+
+// One more break, at `split`, usually makes a mistake, whose line and column have to agree too.
+test "a design means the same, whichever line breaks it has" (ends: LineEnds, split: u16?) {
+  var source = sample.replace("[1 2]", "[1\n\n2]").replace("  length", "copies = 40\nlength")
+  if split is some(position) { source.insert(Int(position) % source.size, "\n") }
+
+  var with_lf = "", mixed = ""
+  for at, line in source.lines() {
+    end = ends[at % ends.size]
+    var text = if end.has_comment { "{line} // a comment" } else { copy line }
+
+    // With nothing between them, a CR and an LF would be one break.
+    if text.is_empty() and mixed.ends_with("\r") and end.line_break is :lf { text = " " }
+    with_lf.add("{text}\n")
+    mixed.add("{text}{end.line_break.written}")
+  }
+
+  expect split is not none or meaning(with_lf) is :sound(_)
+  expect meaning(mixed) == meaning(with_lf)
+}
