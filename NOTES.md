@@ -27,6 +27,7 @@ None.
 14. With mill_turn, every warp is a whole number of turns, and is long enough for its pieces and its
     loom waste. One turn fewer wouldn't be.
 15. The warp in YARN is exactly what the weavers are told to wind.
+16. A design means the same, whichever line breaks it has.
 
 ## Other rules
 - A span is overlong when it's more than 5 threads or passes, unless its strip sets another limit.

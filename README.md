@@ -68,6 +68,9 @@ Define a name before you use it, and put the cloth last. Numbers are whole, and 
 accents, as in `ẹ̀tù`. A sequence ends with its line, unless it's inside brackets. Any length may be
 in `cm` or `m`, up to 2,147,483,647 cm.
 
+A line ends at LF, CR, CR LF, a vertical tab, a form feed, U+0085, U+2028 or U+2029, and so does its
+comment. A mistake's line and column go by the same breaks.
+
 The longer of `warp` and `threading` sets a strip's width. The other repeats across it, and has to
 go into it exactly, so a miscount is caught. `weft` and `lifts` each repeat for the cloth's length.
 
@@ -178,9 +181,9 @@ turn, a warp or a cone more than its exact lengths would.
 
 The proofs cover the working out. What comes before and after it is only tested:
 
-- **Reading the design,** apart from the rules above. That includes names, brackets, colors and units,
-  what each word such as `mirror` stands for, giving each setting to its strip, supply or cloth, and
-  accepting a sound design at all.
+- **Reading the design,** apart from the rules above. That includes line breaks, names, brackets,
+  colors and units, what each word such as `mirror` stands for, giving each setting to its strip,
+  supply or cloth, and accepting a sound design at all.
 - **Printing.** That includes every figure and warning as it's written out, the "all yarns" lines and
   the limit of 10^18. In the instructions it includes the tables, how often to go through them, which
   way round to thread, catching the edge thread, naming each close-up, and the order of sewing.

@@ -30,7 +30,8 @@ type ClothKey =
 type Length = cm(Count) | passes(Count)
 
 pub fn parse(source: Str) -> Design {
-  var input = Reader(source.trim_prefix("\u{feff}"))
+  text = reader.with_lf_breaks(source.trim_prefix("\u{feff}"))
+  var input = Reader(text)
   read_design(edit input) catch TooDeep(_) {
     position = input.position()
     fail input.error_at(position, "these brackets are nested too deeply")

@@ -3,8 +3,18 @@
 import scan { ParseError }
 import unicode
 
-const blanks = ascii_set(" \t\r")
+const blanks = ascii_set(" \t")
 const digits = ascii_set("0123456789")
+
+// CR LF comes first, so that it's one break and not two.
+const other_breaks: [Str] = ["\r\n", "\r", "\u{b}", "\u{c}", "\u{85}", "\u{2028}", "\u{2029}"]
+
+// Writes each line break as LF, which is the only one that a Reader knows.
+pub fn with_lf_breaks(source: Str) -> Text {
+  var text = copy source
+  for other in other_breaks { text = text.replace(other, "\n") }
+  text
+}
 
 pub type Reader { scanner: scan.Scanner, open_brackets: Int }
 

@@ -1,5 +1,6 @@
 test "a line break counts only outside brackets" {
-  var reader = Reader("a ( // a comment\r\n b ) \r\n c")
+  text = with_lf_breaks("a ( // a comment\r\n b ) \r\n c")
+  var reader = Reader(text)
   expect reader.name() == "a" and reader.open("(") and reader.name() == "b"
   reader.close(")")
   expect reader.name() is none
