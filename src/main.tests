@@ -925,3 +925,47 @@ test "a mistake's line and column go by every kind of line break" with scenarios
     "next.weave:5:12: gould isn't defined above this line",
   )
 }
+
+// A cloth of one pass, from strips with these names and counts of weft and lifts.
+fn design_with_counts(counts: [(Str, Int, Int)], strips: Str) -> Text {
+  var source = "yarn red = #ff0000\n"
+  for (name, wefts, lifts) in counts {
+    source.add("strip {name} \{\nwarp = red\nthreading = 1\n")
+    source.add("weft = red*{wefts}\nlifts = 1*{lifts}\n}\n")
+  }
+
+  source + "cloth \{\nstrips = {strips}\nlength = 1 cm\nthreads_per_cm = 1\npasses_per_cm = 1\n}\n"
+}
+
+test "each strip that drifts is named once, in the cloth's order, and only on standard error"
+    with scenarios {
+  counts = [("short", 4, 6), ("unused", 3, 2), ("even", 6, 2), ("long", 1006, 12), ("few", 2, 6)]
+  with_designs(() => {
+    result = weave_into_out(design_with_counts(counts, "even long@3 few short long"))
+    expect result.exit_code == 0 and not result.stdout.contains("drift")
+    expect read_file("out/instructions.txt") is some(sheet) and not sheet.contains("drift")
+    expect result.stderr == """
+      weave: long has 1,006 passes of weft and 12 of lifts, so they drift apart
+      weave: short has 4 passes of weft and 6 of lifts, so they drift apart
+
+      """
+  })
+}
+
+test "a drift comes before the other notes, and only in a run that succeeds" with scenarios {
+  source = design_with_counts([("band", 2, 3)], "band")
+    .replace("cloth \{", supply("red", "1 m", 1) + "cloth \{")
+  with_designs(() => {
+    write_file("out/next.weave", source)
+    write_file("out/strip-old.png", "")
+    expect run_command("out/next.weave out --zoom 1").stderr == """
+      weave: band has 2 passes of weft and 3 of lifts, so they drift apart
+      weave: strip-old.png isn't part of this cloth
+      weave: the design has your prices, so take it out of the folder before the weavers get it
+
+      """
+
+    result = simulate(() => run_command("out/next.weave out --zoom 1"))
+    expect result.exit_code == 0 or not result.stderr.contains("drift")
+  })
+}

@@ -66,6 +66,12 @@ expect_text order/instructions.txt 'Weave 120 pieces of 2,800 passes, marked fig
 expect_text order/instructions.txt 'Sew 40 cloths.'
 if grep -E 'TO BUY|4,?200|327,?600|800\.00' order/instructions.txt; then exit 1; fi
 
+# With two passes of lifts too few, it's still woven, and the summary is the same.
+sed 's/inlay\*3 plain\*70/inlay*3 plain*69/' "$examples/order.weave" > miscount.weave
+"$PROGRAM" miscount.weave miscount --zoom 1 > miscounted 2> errors
+diff out miscounted
+echo 'weave: figured has 352 passes of weft and 350 of lifts, so they drift apart' | diff - errors
+
 sed 's/longest_warp = 30 m/&\nmill_turn = 2 m/' "$examples/order.weave" > mill.weave
 "$PROGRAM" mill.weave mill --zoom 1 > out
 diff - out <<'END'
