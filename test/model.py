@@ -264,6 +264,15 @@ def warned_spans(summary):
             yield strip, thread, side, where
 
 
+def drift_lines(strips):
+    """Weaves to the end of the longer of weft and lifts, and sees whether the other ends there too."""
+    for strip in strips:
+        wefts, lifts = len(strip.weft), len(strip.lifts)
+        longer = max(wefts, lifts)
+        if (cycled(range(wefts), longer)[-1], cycled(range(lifts), longer)[-1]) != (wefts - 1, lifts - 1):
+            yield f"weave: {strip.name} has {wefts:,} passes of weft and {lifts:,} of lifts, so they drift apart"
+
+
 def is_loose(line, limit):
     return [length > limit or length == len(line) for _, length, _ in runs(line) for _ in range(length)]
 
@@ -378,7 +387,11 @@ def check(seed, lengths=range(1, 121), may_order=False, has_mill=False):
         assert (refused.returncode, refused.stdout) == (1, "") and "longest_warp is too short" in refused.stderr
         assert not os.path.exists("out")
         return
-    summary = subprocess.run(command, check=True, stdout=subprocess.PIPE, encoding="utf-8").stdout
+    run = subprocess.run(command, capture_output=True, encoding="utf-8")
+    assert run.returncode == 0, run.stderr
+    summary = run.stdout
+    used = [strips[name] for name in dict.fromkeys(name for name, _ in pieces)]
+    assert run.stderr.splitlines() == list(drift_lines(used))
 
     laid = [(strips[name], [(strips[name].weft[row % len(strips[name].weft)],
                              strips[name].lifts[row % len(strips[name].lifts)])
@@ -424,7 +437,6 @@ def check(seed, lengths=range(1, 121), may_order=False, has_mill=False):
         assert figures(section, "Beat") == [along]
         assert set(re.findall(r"pieces? of (\d+)", section)) == {str(length)}
 
-    used = [strips[name] for name in {name for name, _ in pieces}]
     assert set(os.listdir("out")) == {"cloth.png", "instructions.txt", *(f"strip-{s.name}.png" for s in used)}
     for strip in used:
         named = re.search(rf"^STRIP {strip.name}\n  Its close-up is (.*)\.$", sheet, re.M)
