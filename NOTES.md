@@ -40,6 +40,8 @@ None.
 - A warning counts passes from the start of the strip's lifts, as in a piece with no offset. A span
   that crosses the join goes on counting into the second repeat.
 - A thread or a pass that the pattern never binds is warned of even if it's shorter than the limit.
+- Drifting strips are named in the order that the cloth first has them, however short it is, and
+  never in the weavers' folder.
 - Lifting a frame that has no thread in that strip is a mistake in the design.
 - Strips and yarns that the cloth doesn't use get no warnings, instructions or totals.
 - A strip's pieces, from all copies, are woven end to end on the fewest warps that fit, as evenly as

@@ -73,6 +73,12 @@ comment. A mistake's line and column go by the same breaks.
 
 The longer of `warp` and `threading` sets a strip's width. The other repeats across it, and has to
 go into it exactly, so a miscount is caught. `weft` and `lifts` each repeat for the cloth's length.
+Their counts may differ. But if neither goes into the other exactly, a run that succeeds says so on
+standard error, before its other notes, for each such strip in the cloth:
+
+    weave: figured has 352 passes of weft and 350 of lifts, so they drift apart
+
+The cloth is still woven. A miscount that still divides exactly isn't noticed.
 
 These work on colors, frames, lifts and strips alike:
 

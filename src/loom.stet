@@ -119,6 +119,21 @@ pub fn thread_warp(yarns: [YarnId], frames: [Frame]) -> List<Thread>? {
   })
 }
 
+// Whether the weft and the lifts slip against each other from one repeat to the next.
+pub fn Strip.drifts(self) -> Bool {
+  claim result == (@weft.size % @lifts.size != 0 and @lifts.size % @weft.size != 0)
+
+  sequences.common_size([@weft.size, @lifts.size]) is none
+}
+
+// In a strip that isn't said to drift, each weft meets the same lift in every repeat.
+pub proof fn keeps_in_step(piece: Piece, row: Count) {
+  require not piece.strip.drifts()
+
+  spec repeat = max(piece.strip.weft.size, piece.strip.lifts.size)
+  claim piece.pass(row) == piece.pass(row % repeat)
+}
+
 // What the weaver does for one row of a piece.
 pub fn Piece.pass(self, row: Size) -> Pass {
   claim result.yarn == @strip.weft[(row + @offset).floor_mod(@strip.weft.size)]

@@ -206,12 +206,12 @@ fn main() -> u8 {
     notes.push(note)
   }
 
-  // A run that fails names no leftovers, so the summary has to be out first.
+  // A run that fails gives no notes, so the summary has to be out first.
   Console.print(summary.trim_end())
   if Stdout.flush() is :failed(_) {
     return io.report(101, "The program couldn't write its standard output.")
   }
 
-  for note in notes { Log.line("weave: {system.unquoted_line(note)}") }
+  for note in report.drift_notes(cloth) + notes { Log.line("weave: {system.unquoted_line(note)}") }
   0
 }

@@ -128,6 +128,15 @@ fn buying_row(name: Str, bought: Purchase) -> List<Text> {
   ]
 }
 
+// A line for each strip whose weft and lifts may have been miscounted.
+pub fn drift_notes(cloth: Cloth) -> List<Text> {
+  cloth.strips().filter(strip => strip.drifts()).map(strip => {
+    weft = wording.passes(strip.weft.size)
+    lifts = strip.lifts.size.with_commas()
+    "{strip.name} has {weft} of weft and {lifts} of lifts, so they drift apart"
+  })
+}
+
 fn span_section(cloth: Cloth) -> Text {
   var section = "LOOSE SPANS\n"
   for strip in cloth.strips() {
