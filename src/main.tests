@@ -478,7 +478,9 @@ const rib_summary = """
 
   LOOSE SPANS
     warning: rib: the warp on frame 1 is loose on the back for 6 passes: 6-11
+      in rib@7: 10-15
     warning: rib: the warp on frame 2 is loose on the face for 6 passes: 6-11
+      in rib@7: 10-15
 
   """
 
@@ -968,4 +970,70 @@ test "a drift comes before the other notes, and only in a run that succeeds" wit
     result = simulate(() => run_command("out/next.weave out --zoom 1"))
     expect result.exit_code == 0 or not result.stderr.contains("drift")
   })
+}
+
+// The lines under LOOSE SPANS, which the instructions have to give too.
+fn expect_spans(strips: Str, layout: Str, spans: Str) {
+  source = "yarn indigo = #1b2559\nyarn cream = #f0e6cc\n{strips}\n"
+    + "cloth \{\nstrips = {layout}\nlength = 48 passes\nthreads_per_cm = 12\npasses_per_cm = 12\n}\n"
+  with_designs(() => {
+    result = weave_into_out(source)
+    expect result.exit_code == 0 and result.stdout.cut_text("LOOSE SPANS\n").1 == "{spans}\n"
+    expect read_file("out/instructions.txt") is some(sheet)
+      and sheet.starts_with(result.stdout + "\nWEAVING\n")
+  })
+}
+
+test "a warning gives the passes in a piece that has an offset" with scenarios {
+  strip = """
+    strip rib \{
+      warp = indigo*24
+      threading = 1..4
+      weft = cream
+      lifts = mirror([1 3] [1 4] [1 2] [2 4] [1 3] [2 4])
+    }
+    """
+  expect_spans(
+    strip,
+    "rib@6",
+    """
+        warning: rib: the warp on frame 1 is loose on the face for 6 passes: 10-15, across the join after pass 12
+          in rib@6: 4-9
+      """,
+  )
+}
+
+test "each mark with an offset gets one line, under warnings that list a warp's passes"
+    with scenarios {
+  strips = """
+    strip rib \{
+      warp = indigo
+      threading = (1 2)*2 3*4 (1 2)*2 4
+      weft = cream*1000 indigo*6
+      lifts = [1 3] [2 3] [1 3] [2 3] 1 [2 3] 1 [2 3] [1 3] [2 3] [1 3] 2
+      longest_span = 3
+    }
+    strip plain \{
+      warp = cream*4
+      threading = 1..2
+      weft = indigo*3 cream*3
+      lifts = 1 2
+    }
+    """
+  expect_spans(
+    strips,
+    "rib@5 plain@1 rib rib@-1 rib@5 rib@12 rib@2@-2",
+    """
+        warning: rib: the warp on frame 3 is loose on the face for 4 passes: 1-4, 8-11
+          in rib@5: 3-6, 8-11
+          in rib@-1: 2-5, 9-12
+          in rib@12: 1-4, 8-11
+        warning: rib: the warp on frame 4 is never bound, and lies on the back
+        warning: rib: the weft of lift [1 3] is loose on the back for 5 threads: 5-9
+        warning: rib: the weft of lift [2 3] is loose on the back for 5 threads: 4-8
+        warning: rib: the weft of lift [1] is loose on the face for 5 threads: 4-8
+        warning: rib: the weft of lift [2] is loose on the face for 5 threads: 5-9
+        plain: none longer than 5
+      """,
+  )
 }

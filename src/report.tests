@@ -28,7 +28,9 @@ test "a sound strip is named once, with its limit" {
 test "warp spans, with the one across the join" {
   expect span_lines("1 2", "1*2 2 1*4 2 1*2") == [
     "warning: band: the warp on frame 1 is loose on the face for 4 passes: 4-7, 9-12, across the join after pass 10",
+    "in band@2: 2-5, 7-10",
     "warning: band: the warp on frame 2 is loose on the back for 4 passes: 4-7, 9-12, across the join after pass 10",
+    "in band@2: 2-5, 7-10",
   ]
 }
 
