@@ -264,6 +264,18 @@ def warned_spans(summary):
             yield strip, thread, side, where
 
 
+def mark_lines(warning, strips, pieces):
+    """Weaves each mark from a repeat before its start, and looks for spans like those of the warning."""
+    listed = re.match(r"  warning: (\w+): the warp on frame (\d+) is loose on the (\w+) for (\d+)", warning)
+    for name, offset in dict.fromkeys(pieces):
+        if listed and name == listed[1] and offset:
+            lifts, repeat = strips[name].lifts, len(strips[name].lifts)
+            thread = [int(listed[2]) in lifts[(row + offset) % repeat] for row in range(-repeat, 2 * repeat)]
+            yield f"    in {name}@{offset}: " + ", ".join(
+                f"{start - repeat + 1}-{start - repeat + length}" for start, length, is_lifted in runs(thread)
+                if repeat <= start < 2 * repeat and (length, is_lifted) == (int(listed[4]), listed[3] == "face"))
+
+
 def drift_lines(strips):
     """Weaves to the end of the longer of weft and lifts, and sees whether the other ends there too."""
     for strip in strips:
@@ -459,6 +471,9 @@ def check(seed, lengths=range(1, 121), may_order=False, has_mill=False):
         check_buying(to_buy, {yarn: need[-1] for yarn, need in zip(YARNS, needs) if any(need)}, supplies)
 
     assert sorted(warned_spans(summary)) == sorted(span for strip in used for span in loose_spans(strip))
+    span_lines = sections["LOOSE"].splitlines()
+    assert span_lines == [each for line in span_lines if not line.startswith("    ")
+                          for each in [line, *mark_lines(line, strips, pieces)]]
     for strip in used:
         assert figures(summary, f"{strip.name}: none") == (None if any(loose_spans(strip)) else [strip.limit])
     for name, kind, line in re.findall(r"warning: (\w+): the (\w+) .* for (.*)", summary):
