@@ -28,6 +28,7 @@ None.
     loom waste. One turn fewer wouldn't be.
 15. The warp in YARN is exactly what the weavers are told to wind.
 16. A design means the same, whichever line breaks it has.
+17. The passes given for a mark are just where that piece's thread is loose.
 
 ## Other rules
 - A span is overlong when it's more than 5 threads or passes, unless its strip sets another limit.
@@ -37,8 +38,10 @@ None.
 - Warp spans are found as though the lifts repeated forever. So a cloth that's shorter than two
   repeats may be warned of a span that it doesn't reach. And if a cloth has no more passes than the
   limit, there's no warning of a thread that would only be bound after its end.
-- A warning counts passes from the start of the strip's lifts, as in a piece with no offset. A span
-  that crosses the join goes on counting into the second repeat.
+- A warning's own line counts passes from the start of the strip's lifts, as in a piece with no
+  offset. A span that crosses the join goes on counting into the second repeat.
+- A mark's line gives the same spans as its warning, even in a cloth that ends before them. If a
+  piece starts partway through a span, that span is listed where it next begins.
 - A thread or a pass that the pattern never binds is warned of even if it's shorter than the limit.
 - Drifting strips are named in the order that the cloth first has them, however short it is, and
   never in the weavers' folder.

@@ -36,6 +36,13 @@ If the folder can be saved to but not listed, one line there says so, and the ru
 The pictures have thread 1 on the left and pass 1 at the top. A weaver sees the cloth turned round,
 with pass 1 nearest her, so the instructions have her count threads from her right.
 
+A warning counts passes as in a piece with no offset. If it lists a warp's passes, each of that
+strip's marks that has an offset gets a line under it, with the same spans counted from that piece's
+start. Each is listed where it begins in the piece's first repeat of the lifts, and may run past it:
+
+    warning: rib: the warp on frame 1 is loose on the face for 6 passes: 10-15, across the join after pass 12
+      in rib@6: 4-9
+
 It exits with 0 even if there are warnings or leftovers, with 1 for a mistake in the design, a
 picture that's too large for a PNG or a count, cost or length in cm that's over 10^18, and with 2 for
 a wrong command line or a file that can't be read or saved. It exits with 101 if it can't print, and
@@ -162,6 +169,10 @@ These rules are proved for every design:
   the join between repeats. So is a thread or a pass that the pattern never binds. Each span that's
   warned of is too long or never bound, lies just where and on the side that's said, and is listed
   once. The warnings go by the pattern, so a short cloth may end before a span or a binding.
+- **A mark's passes.** They're the warning's spans, lowest first, and each is just where that piece's
+  threads are loose, if the piece is that long. Which warnings and marks get a line is only tested.
+- **Drift.** A strip counts as drifting just when neither of its weft and lifts goes into the other.
+  In any other, each weft meets the same lift in every repeat.
 - **Warps.** A strip's warps carry exactly the pieces that the order needs, mark by mark. Each holds
   its pieces and one loom waste. None is over `longest_warp` as it's wound, and one warp fewer
   wouldn't do. The order of the warps, and of the marks on them, is only tested.

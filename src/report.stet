@@ -1,7 +1,7 @@
 // The summary for whoever commissions the cloth.
 import unicode
 import ./buying { Purchase, Supplies }
-import ./loom { Cloth, Strip, YarnId }
+import ./loom { Cloth, Piece, Strip, YarnId }
 import ./spans { Span }
 import ./warnings { Warning }
 import ./warps
@@ -145,9 +145,16 @@ fn span_section(cloth: Cloth) -> Text {
       section.add("  {strip.name}: none longer than {strip.longest_span}\n")
     }
 
+    offsets = warps.lots(cloth, strip).map(lot => lot.offset).filter(offset => offset != 0)
     for warning in found {
       for _, alike in warning.spans.group_by(span => (span.length, span.is_lifted)) {
         section.add("  warning: {strip.name}: {describe(strip, warning.place, alike)}\n")
+        if warning.place is :warp(_) and alike[0].length < strip.lifts.size {
+          for offset in offsets {
+            passes = ranges(warnings.in_piece(Piece { strip, offset }, alike))
+            section.add("    in {wording.mark(strip, offset)}: {passes}\n")
+          }
+        }
       }
     }
   }
@@ -163,7 +170,6 @@ fn describe(strip: Strip, place: warnings.Place, alike: [Span]) -> Text {
 
   length = alike[0].length
   side = place.side(alike[0]).name
-  ranges = alike.map(span => wording.range(span.start, span.length)).join(", ")
   match place {
     :warp(frame) => {
       subject = "the warp on frame {frame}"
@@ -171,12 +177,16 @@ fn describe(strip: Strip, place: warnings.Place, alike: [Span]) -> Text {
       if length == repeat { return "{subject} is never bound, and lies on the {side}" }
       crosses_join = alike.any(span => span.start + span.length > repeat)
       join = if crosses_join { ", across the join after pass {repeat}" } else { "" }
-      "{subject} is loose on the {side} for {length} passes: {ranges}{join}"
+      "{subject} is loose on the {side} for {length} passes: {ranges(alike)}{join}"
     }
     :weft(lift) => {
       subject = "the weft of lift {wording.lift(lift)}"
       if length == strip.threads.size { return "{subject} is never bound, and lies on the {side}" }
-      "{subject} is loose on the {side} for {length} threads: {ranges}"
+      "{subject} is loose on the {side} for {length} threads: {ranges(alike)}"
     }
   }
+}
+
+fn ranges(listed: [Span]) -> Text {
+  listed.map(span => wording.range(span.start, span.length)).join(", ")
 }

@@ -83,6 +83,30 @@ pub fn find(strip: Strip) -> List<Warning> {
   warnings
 }
 
+// The same warp spans, counted from the start of a piece and not from that of its strip's lifts.
+pub fn in_piece(piece: Piece, listed: [Span]) -> List<Span> {
+  spec repeat = piece.strip.lifts.size
+  claim result.size == listed.size
+  claim every span in listed { result.any(moved => is_moved(piece, span, moved)) }
+  claim every moved in result { listed.any(span => is_moved(piece, span, moved)) }
+  claim every moved in result { moved.start < repeat }
+  claim every at in 1..result.size { result[at - 1].start <= result[at].start }
+
+  listed
+    .map(span => Span {
+      ..span,
+      start: (span.start - piece.offset).floor_mod(piece.strip.lifts.size),
+    })
+    .sorted_by(span => span.start)
+}
+
+// Whether `moved` begins on a pass of the piece that has the lift on which `span` begins.
+spec fn is_moved(piece: Piece, span: Span, moved: Span) -> Bool {
+  (moved.start + piece.offset - span.start).floor_mod(piece.strip.lifts.size) == 0
+    and moved.length == span.length
+    and moved.is_lifted == span.is_lifted
+}
+
 // If a warp thread stays on one side for more passes than the limit, at any offset and anywhere
 // along a piece, then a warning for its frame has a span that covers them and names that side.
 pub proof fn long_warp_span_is_warned(piece: Piece, column: Size, from: Size, length: Size) {
@@ -192,6 +216,36 @@ pub proof fn warned_weft_span_is_woven(piece: Piece, warning: Warning, span: Spa
         (weft_side(piece, row, column) == warning.place.side(span)) == (span.start <= column < end)
       }
     }
+  }
+}
+
+// The passes that are given for a mark are just where that piece's threads are loose. They lie on
+// the side that's named for all of those passes, and on the other side just before and just after.
+pub proof fn span_in_piece_is_woven(
+  piece: Piece,
+  warning: Warning,
+  frame: Frame,
+  listed: [Span],
+  moved: Span,
+) {
+  require find(piece.strip) returns _, find(piece.strip).has(warning), warning.place == :warp(frame)
+  require every span in listed {
+    warning.spans.has(span) and span.length < piece.strip.lifts.size
+  }
+
+  require in_piece(piece, listed) returns _, in_piece(piece, listed).has(moved)
+
+  spec end = moved.start + moved.length
+  claim every column, thread in piece.strip.threads {
+    every row in 0..loom.max_count {
+      if thread.frame == frame and moved.start - 1 <= row <= end {
+        (warp_side(piece, row, column) == warning.place.side(moved)) == (moved.start <= row < end)
+      }
+    }
+  }
+
+  if listed.first_where(span => is_moved(piece, span, moved)) is some(span) {
+    warned_warp_span_is_woven(piece, warning, span, frame)
   }
 }
 
