@@ -669,11 +669,13 @@ test "a billion copies, of yarns named supply and m" with scenarios {
     """)
 }
 
-test "with any supply, the first yarn that's used and has none is a mistake" with scenarios {
-  (supplied, lacking) = each(("indigo", "gold"), ("gold", "indigo"), ("wine", "indigo"))
+test "with any supply, each yarn that's used and has none is named, in YARN's order"
+    with scenarios {
+  (supplied, lacking) = each(("indigo", "gold"), ("gold", "indigo"), ("wine", "indigo gold"))
+  lines = lacking.words().map(yarn => "{yarn} needs a supply, since another yarn has one")
   expect_mistake(
-    meter_of("ground band", ["copies = 2"], [supply(supplied, "2500 m", 4200)]),
-    "{lacking} needs a supply, since another yarn has one",
+    meter_of("band ground", ["copies = 2"], [supply(supplied, "2500 m", 4200)]),
+    lines.join("\nweave: "),
   )
 }
 
