@@ -9,6 +9,7 @@ import ./design { Design }
 import ./instructions
 import ./loom
 import ./picture
+import ./png
 import ./report
 import ./wording
 
@@ -176,6 +177,9 @@ fn save_all(drawn: [Output], sheet: Str, folder: Path, design_file: Path) -> Lis
 }
 
 fn main() -> u8 {
+  // Nobody waits for a picture only to hear of a mistake in the design, which is exit code 1.
+  claim if result == 1 { png.encode never called }
+
   options = cli.read<Options>("weave") catch e { return cli.report(e) }
   source = io.read_text(options.design.path()) catch e { return complain(2, e.unquoted()) }
   Design { cloth, supplies } = design.parse(source) catch e {
