@@ -29,6 +29,7 @@ None.
 15. The warp in YARN is exactly what the weavers are told to wind.
 16. A design means the same, whichever line breaks it has.
 17. The passes given for a mark are just where that piece's thread is loose.
+18. I never wait for pictures only to hear of a mistake in my design.
 
 ## Other rules
 - A span is overlong when it's more than 5 threads or passes, unless its strip sets another limit.

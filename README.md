@@ -147,8 +147,9 @@ After a yarn and before the cloth, you may say how that yarn is sold:
       stock = 800 m                       // what you have already (0 if it's left out)
     }
 
-With any supply, each yarn in YARN needs one. TO BUY then gives the fewest cones that, with your
-stock, cover the warp and the weft, and what's left over, and the cost.
+With any supply, each yarn in YARN needs one, and all that lack one are named, in YARN's order. TO BUY
+then gives the fewest cones that, with your stock, cover the warp and the weft, and what's left over,
+and the cost.
 
 TO BUY is only printed, since the weavers get the folder. If the design itself is in that folder, a
 line on standard error tells you to take it out.
@@ -188,6 +189,8 @@ These rules are proved for every design:
   repeated rows changes nothing.
 - **Prices.** For a given cloth, the instructions are the same whatever the supplies. That prices
   reach the folder in no other way is only tested, as is noticing that the design is there.
+- **Waiting.** A run that exits with 1, as it does for a mistake, has drawn no picture. How soon it
+  tells you is only tested.
 - **Leftovers.** No file is removed, though a save replaces any file of the same name. Each
   strip-*.png that's found in the folder counts as saved or as a leftover, and never both. Finding
   them, matching them to files saved under old capitals, and leaving them unchanged are only tested.

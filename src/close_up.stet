@@ -1,7 +1,6 @@
 // Draws one strip thread by thread, with its loose spans marked. A mark is solid if the span is on
 // the face, and dotted if it's on the back.
-import ./loom { Color, Count, Piece, Strip, Yarn }
-import ./picture { TooLarge }
+import ./loom { Color, Piece, Strip, Yarn, max_count }
 import ./png
 import ./warnings { Place }
 
@@ -15,10 +14,18 @@ const roundness: [Int] = [55, 80, 94, 100, 100, 100, 100, 100, 96, 88, 74, 50]
 data Crossing { color: Color, is_lifted: Bool, is_warp_loose: Bool, is_weft_loose: Bool }
 
 // Shows the weft and the lifts at least twice over, so that the join between repeats is in view.
+fn rows(strip: Strip) -> Int { max(2 * max(strip.weft.size, strip.lifts.size), fewest_rows) }
+
+// Whether a PNG can hold the close-up.
+pub fn fits(strip: Strip) -> Bool {
+  max(strip.threads.size, rows(strip)) * cell_size <= max_count
+}
+
 pub fn draw(strip: Frozen<Strip>, yarns: [Yarn]) -> List<u8> {
-  rows = max(2 * max(strip.weft.size, strip.lifts.size), fewest_rows)
-  width = Count.of(strip.threads.size * cell_size) else fail TooLarge {}
-  height = Count.of(rows * cell_size) else fail TooLarge {}
+  proved require fits(strip)
+
+  width = strip.threads.size * cell_size
+  height = rows(strip) * cell_size
   loose = loose_positions(strip)
   var crossings = List<Crossing>()
   png.encode(width, height, y => {

@@ -34,48 +34,48 @@ type Output = (Text, List<u8>)
 
 type WouldReplaceDesign {}
 
+fn tell(message: Str) { Log.line("weave: {system.unquoted_line(message)}") }
+
 fn complain(exit_code: u8, message: Str) -> u8 {
-  io.report(exit_code, "weave: {system.unquoted_line(message)}")
+  tell(message)
+  exit_code
 }
 
-fn pictures(cloth: loom.Cloth, zoom: loom.Count?) -> List<Output> {
-  // After the cloth comes a close-up of each strip, under that strip's own name.
-  claim if succeeds {
-    result.size == 1 + cloth.strips().size
-      and result[0].0 == "cloth.png"
-      and result[0].1 == picture.draw(cloth, zoom)
-      and every at, strip in cloth.strips() {
-        is_named_for(result[1 + at].0, strip.name, result[..1 + at])
-          and result[1 + at].1 == close_up.draw(strip, cloth.yarns)
-      }
-  }
+// The cloth's picture comes first, and then a close-up of each strip, under that strip's own name.
+spec fn are_names_for(cloth: loom.Cloth, names: [Text]) -> Bool {
+  names.size == 1 + cloth.strips().size
+    and names[0] == "cloth.png"
+    and every at, strip in cloth.strips() {
+      is_named_for(names[1 + at], strip.name, names[..1 + at])
+    }
+}
+
+fn picture_names(cloth: loom.Cloth) -> List<Text> {
+  claim are_names_for(cloth, result)
 
   // No picture replaces another, even on a disk that ignores capitals.
-  claim if succeeds { result.all_distinct(file => unicode.name_key(file.0)) }
+  claim result.all_distinct(name => unicode.name_key(name))
 
-  var files: List<Output> = [("cloth.png", picture.draw(cloth, zoom))]
-  for strip in cloth.strips() {
-    files.push((close_up_name(strip.name, files), close_up.draw(strip, cloth.yarns)))
-  }
-
-  files
+  var names: List<Text> = ["cloth.png"]
+  for strip in cloth.strips() { names.push(close_up_name(strip.name, names)) }
+  names
 }
 
 // A close-up gets a number only if its plain name is taken, as that of `band` is by `Band`.
-spec fn is_named_for(file_name: Str, strip_name: Str, earlier: [Output]) -> Bool {
+spec fn is_named_for(file_name: Str, strip_name: Str, earlier: [Text]) -> Bool {
   plain = "strip-{strip_name}.png"
   is_taken = plain.size <= Size.max_items()  // A proof's text has no limit, but name_key's does.
-    and any file in earlier { unicode.name_key(file.0) == unicode.name_key(plain) }
+    and any other in earlier { unicode.name_key(other) == unicode.name_key(plain) }
   if is_taken { file_name.starts_with("strip-{strip_name}-") } else { file_name == plain }
 }
 
 // The number follows a hyphen, which can't be part of a strip's name.
-fn close_up_name(strip_name: Str, earlier: [Output]) -> Text {
+fn close_up_name(strip_name: Str, earlier: [Text]) -> Text {
   claim is_named_for(result, strip_name, earlier)
-  claim every file in earlier { unicode.name_key(file.0) != unicode.name_key(result) }
+  claim every other in earlier { unicode.name_key(other) != unicode.name_key(result) }
 
   var name = "strip-{strip_name}.png", number = 1
-  while earlier.any(file => unicode.name_key(file.0) == unicode.name_key(name)) {
+  while earlier.any(other => unicode.name_key(other) == unicode.name_key(name)) {
     number += 1
     name = "strip-{strip_name}-{number}.png"
   }
@@ -83,10 +83,29 @@ fn close_up_name(strip_name: Str, earlier: [Output]) -> Text {
   name
 }
 
+fn pictures_fit(cloth: loom.Cloth, zoom: loom.Count?) -> Bool {
+  picture.fits(cloth, zoom) and cloth.strips().all(strip => close_up.fits(strip))
+}
+
+// This can take minutes, so it comes after everything that could find a mistake.
+fn pictures(cloth: loom.Cloth, zoom: loom.Count?, names: [Text]) -> List<Output> {
+  proved require pictures_fit(cloth, zoom), are_names_for(cloth, names)
+  claim result.size == names.size and every at, name in names { result[at].0 == name }
+  claim result[0].1 == picture.draw(cloth, zoom)
+  claim every at, strip in cloth.strips() { result[1 + at].1 == close_up.draw(strip, cloth.yarns) }
+
+  var files: List<Output> = [(names[0], picture.draw(cloth, zoom))]
+  for at, strip in cloth.strips() {
+    files.push((names[1 + at], close_up.draw(strip, cloth.yarns)))
+  }
+
+  files
+}
+
 // What to print, and the weavers' instructions.
-fn write_up(cloth: loom.Cloth, supplies: Supplies, drawn: [Output]) -> (Text, Text) {
+fn write_up(cloth: loom.Cloth, supplies: Supplies, names: [Text]) -> (Text, Text) {
   summary = report.summary(cloth)
-  steps = instructions.write(cloth, drawn[1..].map(file => file.0))
+  steps = instructions.write(cloth, names[1..])
   (summary.for_buyer(supplies), "{summary.for_weavers()}\n{steps}")
 }
 
@@ -94,12 +113,12 @@ fn write_up(cloth: loom.Cloth, supplies: Supplies, drawn: [Output]) -> (Text, Te
 // cost or a stock. The pictures are drawn from the cloth alone.
 pub proof fn supplies_are_kept_from_weavers(
   cloth: loom.Cloth,
-  drawn: [Output],
+  names: [Text],
   some_supplies: Supplies,
   others: Supplies,
 ) {
-  claim if write_up(cloth, some_supplies, drawn) returns first {
-    if write_up(cloth, others, drawn) returns second { first.1 == second.1 }
+  claim if write_up(cloth, some_supplies, names) returns first {
+    if write_up(cloth, others, names) returns second { first.1 == second.1 }
   }
 }
 
@@ -186,17 +205,22 @@ fn main() -> u8 {
     return complain(1, "{options.design}:{e.line}:{e.column}: {e.message}")
   }
 
-  drawn = pictures(cloth, options.zoom) catch picture.TooLarge(_) {
+  if not pictures_fit(cloth, options.zoom) {
     return complain(1, "the picture would be too large for a PNG file")
   }
 
-  (summary, sheet) = write_up(cloth, supplies, drawn) catch e {
+  names = picture_names(cloth)
+  (summary, sheet) = write_up(cloth, supplies, names) catch e {
     return match e {
       wording.TooMuch(_) => complain(1, "a count, a cost or a length in cm would be over 10^18")
-      report.NoSupply(lack) => complain(1, "{lack.yarn} needs a supply, since another yarn has one")
+      report.NoSupply(lack) => {
+        for yarn in lack.yarns { tell("{yarn} needs a supply, since another yarn has one") }
+        1
+      }
     }
   }
 
+  drawn = pictures(cloth, options.zoom, names)
   var notes = save_all(drawn, sheet, options.folder.path(), options.design.path()) catch e {
     return match e {
       WouldReplaceDesign(_) =>
@@ -216,6 +240,6 @@ fn main() -> u8 {
     return io.report(101, "The program couldn't write its standard output.")
   }
 
-  for note in report.drift_notes(cloth) + notes { Log.line("weave: {system.unquoted_line(note)}") }
+  for note in report.drift_notes(cloth) + notes { tell(note) }
   0
 }

@@ -5,18 +5,16 @@ import ./png
 // Unless a zoom is given, a small sample is enlarged until its longer side has this many pixels.
 const comfortable_size = 1000
 
-pub data TooLarge {}
-
 // How one side of the picture shows `count` threads or passes.
 data Axis { count: Count, per_cm: Count, pixels_per_cm: Int } where per_cm <= pixels_per_cm
 
-fn Axis.pixels(self) -> Count {
-  claim if succeeds {
-    (result - 1) * @per_cm < @count * @pixels_per_cm <= result * @per_cm
+// Returns none if that's too many for a PNG.
+fn Axis.pixels(self) -> Count? {
+  claim if result is some(pixels) {
+    (pixels - 1) * @per_cm < @count * @pixels_per_cm <= pixels * @per_cm
   }
 
-  pixels = @count.mul_div(@pixels_per_cm, @per_cm, :ceiling) else fail TooLarge {}
-  Count.of(pixels) else fail TooLarge {}
+  Count.of(try @count.mul_div(@pixels_per_cm, @per_cm, :ceiling))
 }
 
 // The thread or the pass that a pixel shows.
@@ -27,13 +25,25 @@ fn Axis.index_at(self, pixel: Size) -> Size {
   pixel * @per_cm / @pixels_per_cm
 }
 
-// A crossing's shorter side is `zoom` pixels.
-pub fn draw(cloth: Cloth, zoom: Count?) -> List<u8> {
+// Across the cloth and along it. A crossing's shorter side is `zoom` pixels.
+fn axes(cloth: Cloth, zoom: Count?) -> (Axis, Axis) {
   pixels_per_cm = (zoom else default_zoom(cloth)) * max(cloth.threads_per_cm, cloth.passes_per_cm)
   across = Axis { count: cloth.width(), per_cm: cloth.threads_per_cm, pixels_per_cm }
   along = Axis { count: cloth.length, per_cm: cloth.passes_per_cm, pixels_per_cm }
-  width = across.pixels()
-  height = along.pixels()
+  (across, along)
+}
+
+// Whether a PNG can hold the picture.
+pub fn fits(cloth: Cloth, zoom: Count?) -> Bool {
+  (across, along) = axes(cloth, zoom)
+  across.pixels() is not none and along.pixels() is not none
+}
+
+pub fn draw(cloth: Cloth, zoom: Count?) -> List<u8> {
+  proved require fits(cloth, zoom)
+
+  (across, along) = axes(cloth, zoom)
+  (some(width), some(height)) = (across.pixels(), along.pixels()) else panic("the picture fits")
   columns = List.filled_by(width, x => across.index_at(x))
   png.encode(width, height, y => pixel_row(cloth, along.index_at(y), columns))
 }

@@ -41,14 +41,15 @@ test "a row of pixels shows the yarns on top" {
 }
 
 test "a picture that PNG can't hold is refused" {
-  expect draw(design.parse(source).cloth, max_count) fails TooLarge {}
+  expect not fits(design.parse(source).cloth, max_count)
 }
 
 type Small = Int where 1 <= it <= 40
 
 test "every thread gets a pixel, in order" (count: Small, per_cm: Small, finer_by: u8) {
   axis = Axis { count, per_cm, pixels_per_cm: per_cm + finer_by }
-  var shown = List.filled_by(axis.pixels(), pixel => Int(axis.index_at(pixel)))
+  pixels = axis.pixels() else panic("a small axis fits")
+  var shown = List.filled_by(pixels, pixel => Int(axis.index_at(pixel)))
   shown.dedup()
   expect shown == List.filled_by(count, index => index)
 }

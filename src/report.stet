@@ -14,7 +14,8 @@ pub type Summary { opening: Text, spans: Text, rows: List<YarnRow> }
 // A yarn that the cloth uses.
 data YarnRow { id: YarnId, name: Text, need: yarn.Need }
 
-pub data NoSupply { yarn: Text }
+// The yarns that lack a supply, in YARN's order.
+pub data NoSupply { yarns: List<Text> }
 
 pub fn summary(cloth: Cloth) -> Summary {
   totals = warps.totals(cloth)
@@ -98,11 +99,10 @@ fn yarn_row(name: Str, need: yarn.Need) -> List<Text> {
 }
 
 fn buying_section(used: [YarnRow], supplies: Supplies) -> Text {
-  purchases = used.map(row => {
-    supply = supplies.get(row.id) else fail NoSupply { yarn: row.name }
-    buying.purchase(row.need, supply)
-  })
+  lacking = used.filter(row => not supplies.has(row.id))
+  if not lacking.is_empty() { fail NoSupply { yarns: lacking.map(row => row.name) } }
 
+  purchases = used.map(row => buying.purchase(row.need, supplies[row.id]))
   total = Purchase {
     needed_cm: purchases.sum(bought => bought.needed_cm),
     stock_cm: purchases.sum(bought => bought.stock_cm),
