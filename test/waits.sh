@@ -34,3 +34,26 @@ echo 'weave: a count, a cost or a length in cm would be over 10^18' |
   expect_refusal 1 too-much.weave out
 
 test ! -e out
+
+wide '' '' > wide.weave
+echo 'a file' > taken
+echo "weave: can't save taken: it isn't a folder" | expect_refusal 2 wide.weave taken
+echo "weave: can't save taken/out: it isn't a folder" | expect_refusal 2 wide.weave taken/out
+
+mkdir kept
+cp wide.weave kept/strip-s24.png
+echo 'weave: the design would be overwritten, so choose another folder' |
+  expect_refusal 2 kept/strip-s24.png kept
+
+mkdir -p blocked/strip-s24.png
+echo "weave: can't save blocked/strip-s24.png: it's a folder" | expect_refusal 2 wide.weave blocked
+
+# A mistake in the design comes first.
+printf 'weave: %s needs a supply, since another yarn has one\n' b c |
+  expect_refusal 1 unsupplied.weave taken
+
+# A run that's stopped while it draws leaves the old files as they were.
+"$PROGRAM" "$(dirname "$0")/../examples/market.weave" used > printed
+cp -R used before
+timeout 2 "$PROGRAM" wide.weave used || test $? = 124
+diff -r before used
