@@ -199,6 +199,10 @@ fn main() -> u8 {
   // Nobody waits for a picture only to hear of a mistake in the design, which is exit code 1.
   claim if result == 1 { png.encode never called }
 
+  // Nor to hear that the folder can't be used, though a mistake comes first and makes no folder.
+  claim before png.encode { io.make_folders returned _ and io.is_same_file returned false }
+  claim if result == 1 { io.make_folders never called }
+
   options = cli.read<Options>("weave") catch e { return cli.report(e) }
   source = io.read_text(options.design.path()) catch e { return complain(2, e.unquoted()) }
   Design { cloth, supplies } = design.parse(source) catch e {
