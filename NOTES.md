@@ -45,7 +45,8 @@ None.
   piece starts partway through a span, that span is listed where it next begins.
 - A thread or a pass that the pattern never binds is warned of even if it's shorter than the limit.
 - Drifting strips are named in the order that the cloth first has them, however short it is, and
-  never in the weavers' folder.
+  never in the weavers' folder. Their lines come before the other "weave:" lines, but after any notice
+  that Stet itself gives during the saving, as of a long wait for another run.
 - Lifting a frame that has no thread in that strip is a mistake in the design.
 - Strips and yarns that the cloth doesn't use get no warnings, instructions or totals.
 - A strip's pieces, from all copies, are woven end to end on the fewest warps that fit, as evenly as
@@ -73,6 +74,7 @@ None.
 - No number in a design, length in cm, sequence or side of a picture can be over 2,147,483,647, which
   is the most that PNG allows. Below that, only memory and time limit a cloth's size. Take-up is at
   most 100%, and brackets nest less than 500 deep.
+- The folder is made before the pictures are drawn, so a run that's stopped may leave it empty.
 - Nothing is saved if the design has a mistake, or would be overwritten. Each file is replaced whole.
   Until all the pictures are saved, instructions.txt only says UNFINISHED, so that's what a full disk
   or a power cut leaves. Two runs into one folder take turns, if its disk has locks. In one

@@ -48,6 +48,11 @@ picture that's too large for a PNG or a count, cost or length in cm that's over 
 a wrong command line or a file that can't be read or saved. It exits with 101 if it can't print, and
 with 102 if a design is too large for memory.
 
+A large cloth's pictures take minutes, so it looks for trouble first. A mistake in the design comes
+first, and makes no folder. Then it makes the folder, and checks that it may save each file there and
+that none is the design. The old files stay as they were until all the pictures are drawn. A disk
+that's too full for them is only noticed then.
+
 ## A design
 
     yarn indigo = #1b2559
@@ -173,7 +178,7 @@ These rules are proved for every design:
 - **A mark's passes.** They're the warning's spans, lowest first, and each is just where that piece's
   threads are loose, if the piece is that long. Which warnings and marks get a line is only tested.
 - **Drift.** A strip counts as drifting just when neither of its weft and lifts goes into the other.
-  In any other, each weft meets the same lift in every repeat.
+  In any other, each weft meets the same lift in every repeat. Naming those that drift is only tested.
 - **Warps.** A strip's warps carry exactly the pieces that the order needs, mark by mark. Each holds
   its pieces and one loom waste. None is over `longest_warp` as it's wound, and one warp fewer
   wouldn't do. The order of the warps, and of the marks on them, is only tested.
@@ -189,8 +194,9 @@ These rules are proved for every design:
   repeated rows changes nothing.
 - **Prices.** For a given cloth, the instructions are the same whatever the supplies. That prices
   reach the folder in no other way is only tested, as is noticing that the design is there.
-- **Waiting.** A run that exits with 1, as it does for a mistake, has drawn no picture. How soon it
-  tells you is only tested.
+- **Waiting.** A run that exits with 1, as it does for a mistake, has drawn no picture and made no
+  folder. No picture is drawn until the folder is there. Checking each of its files first, and how
+  soon you're told, are only tested.
 - **Leftovers.** No file is removed, though a save replaces any file of the same name. Each
   strip-*.png that's found in the folder counts as saved or as a leftover, and never both. Finding
   them, matching them to files saved under old capitals, and leaving them unchanged are only tested.
@@ -213,13 +219,14 @@ The proofs cover the working out. What comes before and after it is only tested:
 
 Nor is it proved that a run finishes. A design may be too large for memory. And a few things are
 checked as the program runs, and would stop it if they were wrong: that a yarn is in the cloth's list,
-no sum overflows, a piece fits its warp, and each row of a picture has the right width.
+no sum overflows, a piece fits its warp, a picture fits a PNG, and each of its rows has the right width.
 
 Beside the unit tests, test/model.py weaves 500 random designs and one long cloth on a plain loom of
 its own. It compares every pixel of cloth.png, the color and marks of each crossing in the close-ups,
-the sizes, the yarn table and every warning. It also follows the instructions from the weaver's seat,
-to see that they make the same cloth, the same way round, from the same warp, and that the weft goes
-round the edge thread at every turn, whichever side the shuttle starts on. The last 300 designs may
-have an order and supplies, and the last 150 have a mill. For those it shares out the pieces one at a
-time, counts the mill's turns, and compares ORDER, TO BUY and each warp in the instructions. If one
-piece's turns would be over the longest warp, it expects the design to be refused.
+the sizes, the yarn table, every warning with its marks' passes, and which strips drift. It also
+follows the instructions from the weaver's seat, to see that they make the same cloth, the same way
+round, from the same warp, and that the weft goes round the edge thread at every turn, whichever side
+the shuttle starts on. The last 300 designs may have an order and supplies, and the last 150 have a
+mill. For those it shares out the pieces one at a time, counts the mill's turns, and compares ORDER,
+TO BUY and each warp in the instructions. If one piece's turns would be over the longest warp, it
+expects the design to be refused.

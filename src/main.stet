@@ -17,7 +17,7 @@ const sheet_name = "instructions.txt"
 const unfinished_note = "UNFINISHED: not all of this folder's files were saved. Run weave again.\n"
 
 // Nothing is ever removed or renamed, since a file may be the user's own.
-claim never uses files except [files.read, io.make_folders, io.lock, io.save]
+claim never uses files except [files.read, io.make_folders, io.lock, io.save, io.save_with]
 
 // Weaves the cloth that DESIGN describes, saves its pictures and instructions in FOLDER, and prints
 // its size, its order's warps, its yarn, what to buy and its loose spans.
@@ -33,6 +33,7 @@ Options is cli.Cli { design as "DESIGN", folder as "FOLDER" }
 type Output = (Text, List<u8>)
 
 type WouldReplaceDesign {}
+type OnlyTrying {}
 
 fn tell(message: Str) { Log.line("weave: {system.unquoted_line(message)}") }
 
@@ -176,15 +177,27 @@ fn wait_for_turn(folder: Path) -> io.Lock? {
   }
 }
 
-// Saves the pictures and the instructions in the folder, unless one would replace the design.
-// Returns the notes on leftovers, which it looks for before another run can save there.
-fn save_all(drawn: [Output], sheet: Str, folder: Path, design_file: Path) -> List<Text> {
+// Makes the folder, and fails if a file can't be saved there or would replace the design. It
+// changes none of the folder's files.
+fn prepare_folder(names: [Text], folder: Path, design_file: Path) {
   io.make_folders(folder)
-  sheet_file: Path = "{folder}/{sheet_name}"
-  for name in drawn.map(file => file.0) + [sheet_name] {
+  files: List<Text> = [sheet_name] + names
+  for name in files {
     if io.is_same_file("{folder}/{name}", design_file) { fail WouldReplaceDesign {} }
   }
 
+  // A save that's given up leaves the file as it was.
+  for name in files {
+    io.save_with("{folder}/{name}", fill: _ => fail OnlyTrying {}) catch OnlyTrying(_) {}
+  }
+}
+
+// Saves the pictures and the instructions in the folder, unless one would replace the design.
+// Returns the notes on leftovers, which it looks for before another run can save there.
+fn save_all(drawn: [Output], sheet: Str, folder: Path, design_file: Path) -> List<Text> {
+  // The folder may have been removed, or the design moved into it, while the pictures were drawn.
+  prepare_folder(drawn.map(file => file.0), folder, design_file)
+  sheet_file: Path = "{folder}/{sheet_name}"
   _lock = wait_for_turn(folder)
 
   // In this order, a run that stops partway never leaves instructions beside another's pictures.
@@ -200,7 +213,10 @@ fn main() -> u8 {
   claim if result == 1 { png.encode never called }
 
   // Nor to hear that the folder can't be used, though a mistake comes first and makes no folder.
-  claim before png.encode { io.make_folders returned _ and io.is_same_file returned false }
+  claim before png.encode {
+    io.make_folders returned _ and io.is_same_file returned false
+  }
+
   claim if result == 1 { io.make_folders never called }
 
   options = cli.read<Options>("weave") catch e { return cli.report(e) }
@@ -224,8 +240,11 @@ fn main() -> u8 {
     }
   }
 
-  drawn = pictures(cloth, options.zoom, names)
-  var notes = save_all(drawn, sheet, options.folder.path(), options.design.path()) catch e {
+  var notes = {
+    prepare_folder(names, options.folder.path(), options.design.path())
+    drawn = pictures(cloth, options.zoom, names)
+    save_all(drawn, sheet, options.folder.path(), options.design.path())
+  } catch e {
     return match e {
       WouldReplaceDesign(_) =>
         complain(2, "the design would be overwritten, so choose another folder")

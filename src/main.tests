@@ -110,6 +110,17 @@ test "a file that can't be saved is reported" with scenarios {
   })
 }
 
+test "a folder that can't be written in is reported" with scenarios {
+  with_designs(() => {
+    io.make_folders("out")
+    file_details.chmod("out", 0o500)
+    expect run_command("check.weave out") == CommandResult {
+      exit_code: 2,
+      stderr: "weave: can't save out/instructions.txt: access is denied\n",
+    }
+  })
+}
+
 // A cloth with a strip of each name. No two are equally wide, so their close-ups all differ.
 fn design_with_strips(names: [Str]) -> Text {
   var source = "yarn red = #ff0000\n"
@@ -152,10 +163,12 @@ test "a save that fails partway leaves no old instructions beside a new picture"
     expect run_command("check.weave out").exit_code == 0
     (old_picture, old_sheet) = (read_file_bytes("out/cloth.png"), read_file("out/instructions.txt"))
     write_file("new.weave", design_with_strips(["band"]))
-    write_file("out/strip-band.png/in-the-way", "")
-    expect run_command("new.weave out").exit_code == 2
-    expect read_file_bytes("out/cloth.png") == old_picture
-      or read_file("out/instructions.txt") != old_sheet
+
+    // There's room for the cloth's one pixel, but not for the close-up.
+    main_host().edit_disk(disk => { disk.max_file_size = 100 })
+    expect run_command("new.weave out --zoom 1").exit_code == 2
+    expect read_file_bytes("out/cloth.png") != old_picture
+    expect read_file("out/instructions.txt") != old_sheet
   })
 }
 
