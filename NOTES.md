@@ -1,7 +1,9 @@
 # Notes
 
 ## Open questions
-None.
+- Should a mark's line leave out passes that a short piece never reaches? For now it gives the same
+  spans as its warning, so a piece of 8 passes can be told of "4-9". Rule 17 holds as far as the piece
+  goes.
 
 ## Rules that must always hold
 1. The color at every crossing is that of the thread on top: the warp thread if its frame is lifted
@@ -41,8 +43,7 @@ None.
   limit, there's no warning of a thread that would only be bound after its end.
 - A warning's own line counts passes from the start of the strip's lifts, as in a piece with no
   offset. A span that crosses the join goes on counting into the second repeat.
-- A mark's line gives the same spans as its warning, even in a cloth that ends before them. If a
-  piece starts partway through a span, that span is listed where it next begins.
+- If a piece starts partway through a span, its mark's line lists that span where it next begins.
 - A thread or a pass that the pattern never binds is warned of even if it's shorter than the limit.
 - Drifting strips are named in the order that the cloth first has them, however short it is, and
   never in the weavers' folder. Their lines come before the other "weave:" lines, but after any notice
