@@ -4,11 +4,10 @@ import io
 import system
 import unicode
 import ./buying { Supplies }
-import ./close_up
 import ./design { Design }
+import ./gallery
 import ./instructions
 import ./loom
-import ./picture
 import ./png
 import ./report
 import ./wording
@@ -29,9 +28,6 @@ data Options {
 
 Options is cli.Cli { design as "DESIGN", folder as "FOLDER" }
 
-// A file's name and its contents.
-type Output = (Text, List<u8>)
-
 type WouldReplaceDesign {}
 type OnlyTrying {}
 
@@ -42,71 +38,10 @@ fn complain(exit_code: u8, message: Str) -> u8 {
   exit_code
 }
 
-// The cloth's picture comes first, and then a close-up of each strip, under that strip's own name.
-spec fn are_names_for(cloth: loom.Cloth, names: [Text]) -> Bool {
-  names.size == 1 + cloth.strips().size
-    and names[0] == "cloth.png"
-    and every at, strip in cloth.strips() {
-      is_named_for(names[1 + at], strip.name, names[..1 + at])
-    }
-}
-
-fn picture_names(cloth: loom.Cloth) -> List<Text> {
-  claim are_names_for(cloth, result)
-
-  // No picture replaces another, even on a disk that ignores capitals.
-  claim result.all_distinct(name => unicode.name_key(name))
-
-  var names: List<Text> = ["cloth.png"]
-  for strip in cloth.strips() { names.push(close_up_name(strip.name, names)) }
-  names
-}
-
-// A close-up gets a number only if its plain name is taken, as that of `band` is by `Band`.
-spec fn is_named_for(file_name: Str, strip_name: Str, earlier: [Text]) -> Bool {
-  plain = "strip-{strip_name}.png"
-  is_taken = plain.size <= Size.max_items()  // A proof's text has no limit, but name_key's does.
-    and any other in earlier { unicode.name_key(other) == unicode.name_key(plain) }
-  if is_taken { file_name.starts_with("strip-{strip_name}-") } else { file_name == plain }
-}
-
-// The number follows a hyphen, which can't be part of a strip's name.
-fn close_up_name(strip_name: Str, earlier: [Text]) -> Text {
-  claim is_named_for(result, strip_name, earlier)
-  claim every other in earlier { unicode.name_key(other) != unicode.name_key(result) }
-
-  var name = "strip-{strip_name}.png", number = 1
-  while earlier.any(other => unicode.name_key(other) == unicode.name_key(name)) {
-    number += 1
-    name = "strip-{strip_name}-{number}.png"
-  }
-
-  name
-}
-
-fn pictures_fit(cloth: loom.Cloth, zoom: loom.Count?) -> Bool {
-  picture.fits(cloth, zoom) and cloth.strips().all(strip => close_up.fits(strip))
-}
-
-// This can take minutes, so it comes after everything that could find a mistake.
-fn pictures(cloth: loom.Cloth, zoom: loom.Count?, names: [Text]) -> List<Output> {
-  proved require pictures_fit(cloth, zoom), are_names_for(cloth, names)
-  claim result.size == names.size and every at, name in names { result[at].0 == name }
-  claim result[0].1 == picture.draw(cloth, zoom)
-  claim every at, strip in cloth.strips() { result[1 + at].1 == close_up.draw(strip, cloth.yarns) }
-
-  var files: List<Output> = [(names[0], picture.draw(cloth, zoom))]
-  for at, strip in cloth.strips() {
-    files.push((names[1 + at], close_up.draw(strip, cloth.yarns)))
-  }
-
-  files
-}
-
 // What to print, and the weavers' instructions.
-fn write_up(cloth: loom.Cloth, supplies: Supplies, names: [Text]) -> (Text, Text) {
+fn write_up(cloth: loom.Cloth, supplies: Supplies, names: gallery.Names) -> (Text, Text) {
   summary = report.summary(cloth)
-  steps = instructions.write(cloth, names[1..])
+  steps = instructions.write(cloth, names.close_ups)
   (summary.for_buyer(supplies), "{summary.for_weavers()}\n{steps}")
 }
 
@@ -114,7 +49,7 @@ fn write_up(cloth: loom.Cloth, supplies: Supplies, names: [Text]) -> (Text, Text
 // cost or a stock. The pictures are drawn from the cloth alone.
 pub proof fn supplies_are_kept_from_weavers(
   cloth: loom.Cloth,
-  names: [Text],
+  names: gallery.Names,
   some_supplies: Supplies,
   others: Supplies,
 ) {
@@ -151,9 +86,9 @@ fn name_as_listed(saved: Str, listed: [Text], folder: Path) -> Text? {
 }
 
 // What to tell the user about the other close-ups in the folder, a line each.
-fn leftover_notes(drawn: [Output], folder: Path) -> List<Text> {
+fn leftover_notes(names: gallery.Names, folder: Path) -> List<Text> {
   listed = io.list_names(folder)
-  saved = drawn.filter_map(file => name_as_listed(file.0, listed, folder))
+  saved = names.all().filter_map(name => name_as_listed(name, listed, folder))
   leftovers(listed, saved).map(name => "{name} isn't part of this cloth")
 }
 
@@ -179,9 +114,9 @@ fn wait_for_turn(folder: Path) -> io.Lock? {
 
 // Makes the folder, and fails if a file can't be saved there or would replace the design. It
 // changes none of the folder's files.
-fn prepare_folder(names: [Text], folder: Path, design_file: Path) {
+fn prepare_folder(names: gallery.Names, folder: Path, design_file: Path) {
   io.make_folders(folder)
-  files: List<Text> = [sheet_name] + names
+  files: List<Text> = [sheet_name] + names.all()
   for name in files {
     if io.is_same_file("{folder}/{name}", design_file) { fail WouldReplaceDesign {} }
   }
@@ -194,18 +129,25 @@ fn prepare_folder(names: [Text], folder: Path, design_file: Path) {
 
 // Saves the pictures and the instructions in the folder, unless one would replace the design.
 // Returns the notes on leftovers, which it looks for before another run can save there.
-fn save_all(drawn: [Output], sheet: Str, folder: Path, design_file: Path) -> List<Text> {
+fn save_all(
+  names: gallery.Names,
+  drawn: gallery.Pictures,
+  sheet: Str,
+  folder: Path,
+  design_file: Path,
+) -> List<Text> {
   // The folder may have been removed, or the design moved into it, while the pictures were drawn.
-  prepare_folder(drawn.map(file => file.0), folder, design_file)
+  prepare_folder(names, folder, design_file)
   sheet_file: Path = "{folder}/{sheet_name}"
   _lock = wait_for_turn(folder)
 
   // In this order, a run that stops partway never leaves instructions beside another's pictures.
   io.save(sheet_file, unfinished_note)
-  for (name, contents) in drawn { io.save("{folder}/{name}", contents) }
+  io.save("{folder}/{drawn.cloth.name}", drawn.cloth.contents)
+  for file in drawn.close_ups { io.save("{folder}/{file.name}", file.contents) }
   io.save(sheet_file, sheet)
 
-  leftover_notes(drawn, folder) catch e { ["can't look for leftovers in {e.unquoted()}"] }
+  leftover_notes(names, folder) catch e { ["can't look for leftovers in {e.unquoted()}"] }
 }
 
 fn main() -> u8 {
@@ -225,11 +167,11 @@ fn main() -> u8 {
     return complain(1, "{options.design}:{e.line}:{e.column}: {e.message}")
   }
 
-  if not pictures_fit(cloth, options.zoom) {
+  if not gallery.fits(cloth, options.zoom) {
     return complain(1, "the picture would be too large for a PNG file")
   }
 
-  names = picture_names(cloth)
+  names = gallery.names_for(cloth)
   (summary, sheet) = write_up(cloth, supplies, names) catch e {
     return match e {
       wording.TooMuch(_) => complain(1, "a count, a cost or a length in cm would be over 10^18")
@@ -242,8 +184,8 @@ fn main() -> u8 {
 
   var notes = {
     prepare_folder(names, options.folder.path(), options.design.path())
-    drawn = pictures(cloth, options.zoom, names)
-    save_all(drawn, sheet, options.folder.path(), options.design.path())
+    drawn = gallery.draw(cloth, options.zoom, names)
+    save_all(names, drawn, sheet, options.folder.path(), options.design.path())
   } catch e {
     return match e {
       WouldReplaceDesign(_) =>
