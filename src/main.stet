@@ -1,12 +1,11 @@
-// The command. It reads the design, has everything worked out and saved, and reports how that went.
+// The command. It reads the design, has the cloth worked out and saved, and reports how that went.
 import cli
 import io
 import system
-import ./buying { Supplies }
 import ./design { Design }
 import ./gallery
-import ./instructions
 import ./loom
+import ./papers { Papers }
 import ./png
 import ./report
 import ./weavers_folder
@@ -32,26 +31,6 @@ fn complain(exit_code: u8, message: Str) -> u8 {
   exit_code
 }
 
-// What to print, and the weavers' instructions.
-fn write_up(cloth: loom.Cloth, supplies: Supplies, names: gallery.Names) -> (Text, Text) {
-  summary = report.summary(cloth)
-  steps = instructions.write(cloth, names.close_ups)
-  (summary.for_buyer(supplies), "{summary.for_weavers()}\n{steps}")
-}
-
-// The weavers' instructions are the same whatever the supplies, so they can't give away a price, a
-// cost or a stock. The pictures are drawn from the cloth alone.
-pub proof fn supplies_are_kept_from_weavers(
-  cloth: loom.Cloth,
-  names: gallery.Names,
-  some_supplies: Supplies,
-  others: Supplies,
-) {
-  claim if write_up(cloth, some_supplies, names) returns first {
-    if write_up(cloth, others, names) returns second { first.1 == second.1 }
-  }
-}
-
 fn main() -> u8 {
   // Nobody waits for a picture only to hear of a mistake in the design, which is exit code 1.
   claim if result == 1 { png.encode never called }
@@ -74,7 +53,7 @@ fn main() -> u8 {
   }
 
   names = gallery.names_for(cloth)
-  (summary, sheet) = write_up(cloth, supplies, names) catch e {
+  Papers { for_buyer, for_weavers } = papers.write_up(cloth, supplies, names) catch e {
     return match e {
       wording.TooMuch(_) => complain(1, "a count, a cost or a length in cm would be over 10^18")
       report.NoSupply(lack) => {
@@ -86,7 +65,7 @@ fn main() -> u8 {
 
   var notes = {
     folder = weavers_folder.prepare(options.folder.path(), options.design.path(), names)
-    folder.save(gallery.draw(cloth, options.zoom, names), sheet)
+    folder.save(gallery.draw(cloth, options.zoom, names), for_weavers)
   } catch e {
     return match e {
       weavers_folder.WouldReplaceDesign(_) =>
@@ -101,7 +80,7 @@ fn main() -> u8 {
   }
 
   // A run that fails gives no notes, so the summary has to be out first.
-  Console.print(summary.trim_end())
+  Console.print(for_buyer.trim_end())
   if Stdout.flush() is :failed(_) {
     return io.report(101, "The program couldn't write its standard output.")
   }
