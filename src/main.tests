@@ -3,6 +3,7 @@ import file_details
 import server/scenarios {
   CommandResult, check_concurrent, main_host, read_file, read_file_bytes, run_command, write_file,
 }
+import ./end_to_end/designs { Draft, Strip, Supply, meter_of, strips_named }
 
 const check = """
   yarn indigo = #1d2b5c
@@ -121,25 +122,13 @@ test "a folder that can't be written in is reported" with scenarios {
   })
 }
 
-// A cloth with a strip of each name. No two are equally wide, so their close-ups all differ.
-fn design_with_strips(names: [Str]) -> Text {
-  var source = "yarn red = #ff0000\n"
-  for at, name in names {
-    source.add("strip {name} \{\nwarp = red*{at + 1}\nthreading = 1\nweft = red\nlifts = 1\n}\n")
-  }
-
-  source
-    + "cloth \{\nstrips = {names.join(" ")}\n"
-    + "length = 1 cm\nthreads_per_cm = 1\npasses_per_cm = 1\n}\n"
-}
-
 // How many threads wide the strip in a close-up is.
 fn threads_in(file_name: Str) -> Int? { Int(try read_file_bytes("out/{file_name}")?.be32(16)) / 12 }
 
 test "Band and band each keep their close-up on a disk that ignores capitals" with scenarios {
   with_designs(() => {
     main_host().edit_disk(disk => { disk.ignores_case = true })
-    write_file("two.weave", design_with_strips(["Band", "band"]))
+    write_file("two.weave", strips_named(["Band", "band"]))
     expect run_command("two.weave out").exit_code == 0
     expect threads_in("strip-Band.png") == 1
     expect threads_in("strip-band-2.png") == 2
@@ -150,7 +139,7 @@ test "a close-up is numbered only if its name is taken, whatever the disk" with 
   ignores_case = each(false, true)
   with_designs(() => {
     main_host().edit_disk(disk => { disk.ignores_case = ignores_case })
-    write_file("six.weave", design_with_strips(["ètù", "band", "Ètù", "etu", "ÈTÙ", "band2"]))
+    write_file("six.weave", strips_named(["ètù", "band", "Ètù", "etu", "ÈTÙ", "band2"]))
     expect run_command("six.weave out").exit_code == 0
     for at, name in ["ètù", "band", "Ètù-2", "etu", "ÈTÙ-3", "band2"] {
       expect threads_in("strip-{name}.png") == at + 1
@@ -162,7 +151,7 @@ test "a save that fails partway leaves no old instructions beside a new picture"
   with_designs(() => {
     expect run_command("check.weave out").exit_code == 0
     (old_picture, old_sheet) = (read_file_bytes("out/cloth.png"), read_file("out/instructions.txt"))
-    write_file("new.weave", design_with_strips(["band"]))
+    write_file("new.weave", strips_named(["band"]))
 
     // There's room for the cloth's one pixel, but not for the close-up.
     main_host().edit_disk(disk => { disk.max_file_size = 100 })
@@ -219,7 +208,7 @@ test "whatever fails, a run names its leftovers only if it succeeds, and keeps t
 
 test "of two runs at once, just the later names the other's close-up" with scenarios {
   with_designs(() => {
-    for name in ["a", "b"] { write_file("{name}.weave", design_with_strips([name])) }
+    for name in ["a", "b"] { write_file("{name}.weave", strips_named([name])) }
     runs = ["a", "b"].map(name => scenarios.start_command("{name}.weave out --zoom 1"))
     expect runs.all(run => run.wait_for_exit(10s) == 0)
     expect runs.map(run => run.stderr())
@@ -319,7 +308,7 @@ test "a renamed strip's old close-up is named as a leftover, unless the run fail
 
 test "the instructions say which strip a numbered close-up shows" with scenarios {
   with_designs(() => {
-    expect weave_into_out(design_with_strips(["Band", "band"])).exit_code == 0
+    expect weave_into_out(strips_named(["Band", "band"])).exit_code == 0
     expect named_close_up("Band") == "strip-Band.png"
     expect named_close_up("band") == "strip-band-2.png"
   })
@@ -357,7 +346,7 @@ fn files_in_out() -> Map<Text, List<u8>> {
 fn check_next_run(strips: [Str]) {
   earlier = files_in_out().keys()
   for name in earlier { write_file("out/{name}", "untouched") }
-  result = weave_into_out(design_with_strips(strips))
+  result = weave_into_out(strips_named(strips))
   expect result.exit_code == 0
 
   // Unlike read_file_bytes, io.read finds a file that the disk keeps under its old capitals.
@@ -399,7 +388,7 @@ test "a dropped strip's numbered close-up and the owner's own picture are leftov
   with_designs(() => {
     write_file("out/strip-photo.png", "my own file\n")
     write_file("out/strip-notes.txt", "my own notes\n")
-    both = design_with_strips(["Band", "band"])
+    both = strips_named(["Band", "band"])
     expect weave_into_out(both).stderr == leftover_lines(["strip-photo.png"])
     expect weave_into_out(both.replace("= Band band", "= band band")).stderr
       == leftover_lines(["strip-Band.png", "strip-band-2.png", "strip-photo.png"])
@@ -411,8 +400,8 @@ test "Band renamed to band is only a leftover on a disk that keeps them apart" w
   ignores_case = each(false, true)
   with_designs(() => {
     main_host().edit_disk(disk => { disk.ignores_case = ignores_case })
-    expect weave_into_out(design_with_strips(["Band"])).exit_code == 0
-    expect weave_into_out(design_with_strips(["band"])).stderr
+    expect weave_into_out(strips_named(["Band"])).exit_code == 0
+    expect weave_into_out(strips_named(["band"])).stderr
       == if ignores_case { "" } else { leftover_lines(["strip-Band.png"]) }
   })
 }
@@ -422,7 +411,7 @@ test "a disk that only ignores some capitals can hold a leftover with the same l
   with_designs(() => {
     main_host().edit_disk(disk => { disk.ignores_case = true })
     for name in ["BẸ", "Bẹ"] { write_file("out/strip-{name}.png", "") }
-    expect weave_into_out(design_with_strips(["bẹ"])).stderr == leftover_lines(["strip-BẸ.png"])
+    expect weave_into_out(strips_named(["bẹ"])).stderr == leftover_lines(["strip-BẸ.png"])
   })
 }
 
@@ -501,33 +490,6 @@ test "a span of 6 is overlong but one of 5 isn't, and an offset takes no yarn" w
   with_designs(() => {
     expect weave_into_out(rib) == CommandResult { stdout: rib_summary }
   })
-}
-
-const ground_and_band = """
-  yarn indigo = #1b2559
-  yarn gold = #e3aa2e
-  yarn wine = #8c1d36
-  strip ground \{
-    warp = indigo*20
-    threading = 1 2
-    weft = indigo
-    lifts = 1 2
-  }
-  strip band \{
-    warp = gold*2 indigo*6 gold*2
-    threading = 1 2
-    weft = gold*10 indigo*10
-    lifts = 1 2
-  }
-
-  """
-
-// A design for a cloth of those strips that's 1 m long, with these settings and supplies.
-fn meter_of(strips: Str, settings: [Str], supplies: [Text] = []) -> Text {
-  ground_and_band
-    + supplies.join("")
-    + "cloth \{\nstrips = {strips}\nlength = 1 m\nthreads_per_cm = 10\npasses_per_cm = 10\n"
-    + "{settings.join("\n")}\n}\n"
 }
 
 fn expect_printed(source: Str, summary: Str) {
@@ -610,15 +572,11 @@ test "an order whose warp is over 10^18 cm is a mistake" with scenarios {
   expect_mistake(meter_of("ground band", settings), too_much)
 }
 
-fn supply(yarn: Str, cone: Str, price: Int, stock: Str = "0 m") -> Text {
-  "supply {yarn} \{\ncone = {cone}\nprice = {price}\nstock = {stock}\n}\n"
-}
-
 test "cones are bought without an order, and an unused yarn's supply is ignored" with scenarios {
   supplies = [
-    supply("wine", "5 m", 100, "3 m"),
-    supply("gold", "238 cm", 0, "237 cm"),
-    supply("indigo", "20 m", 1500, "910 cm"),
+    Supply { yarn: "wine", cone: "5 m", price: 100, stock: "3 m" },
+    Supply { yarn: "gold", cone: "238 cm", price: 0, stock: "237 cm" },
+    Supply { yarn: "indigo", cone: "20 m", price: 1500, stock: "910 cm" },
   ]
   expect_printed(meter_of("ground band", [], supplies), """
     CLOTH
@@ -647,7 +605,10 @@ test "cones are bought without an order, and an unused yarn's supply is ignored"
 
 test "a billion copies, of yarns named supply and m" with scenarios {
   settings = ["copies = 1000000000", "longest_warp = 9 m", "loom_waste = 1 m"]
-  supplies = [supply("indigo", "2500 m", 4200), supply("gold", "1000 m", 2750)]
+  supplies = [
+    Supply { yarn: "indigo", cone: "2500 m", price: 4200 },
+    Supply { yarn: "gold", cone: "1000 m", price: 2750 },
+  ]
   source = meter_of("band band@10 band", settings, supplies)
     .replace("indigo", "supply")
     .replace("gold", "m")
@@ -687,13 +648,17 @@ test "with any supply, each yarn that's used and has none is named, in YARN's or
   (supplied, lacking) = each(("indigo", "gold"), ("gold", "indigo"), ("wine", "indigo gold"))
   lines = lacking.words().map(yarn => "{yarn} needs a supply, since another yarn has one")
   expect_mistake(
-    meter_of("band ground", ["copies = 2"], [supply(supplied, "2500 m", 4200)]),
+    meter_of(
+      "band ground",
+      ["copies = 2"],
+      [Supply { yarn: supplied, cone: "2500 m", price: 4200 }],
+    ),
     lines.join("\nweave: "),
   )
 }
 
 test "a cost over 10^18 is a mistake" with scenarios {
-  supplies = [supply("indigo", "1 cm", 2_000_000_000)]
+  supplies = [Supply { yarn: "indigo", cone: "1 cm", price: 2_000_000_000 }]
   expect_mistake(meter_of("ground", ["copies = 2000000000"], supplies), too_much)
 }
 
@@ -701,8 +666,8 @@ test "a cost over 10^18 is a mistake" with scenarios {
 fn costly(gold_price: Int) -> Text {
   settings = ["copies = 100000", "take_up = 0%", "loom_waste = 0 m"]
   meter_of("ground band", settings, [
-    supply("indigo", "1 cm", 2_000_000_000, "100000 m"),
-    supply("gold", "1 cm", gold_price),
+    Supply { yarn: "indigo", cone: "1 cm", price: 2_000_000_000, stock: "100000 m" },
+    Supply { yarn: "gold", cone: "1 cm", price: gold_price },
   ])
 }
 
@@ -718,7 +683,10 @@ test "the weavers' folder is just what it would be with no supplies" with scenar
   with_designs(() => {
     expect weave_into_out(meter_of("ground band", ["copies = 3"])).exit_code == 0
     unsupplied = files_in_out()
-    supplies = [supply("indigo", "20 m", 1500, "9 m"), supply("gold", "5 m", 777)]
+    supplies = [
+      Supply { yarn: "indigo", cone: "20 m", price: 1500, stock: "9 m" },
+      Supply { yarn: "gold", cone: "5 m", price: 777 },
+    ]
     expect weave_into_out(meter_of("ground band", ["copies = 3"], supplies)).stdout
       .contains("TO BUY")
     expect files_in_out() == unsupplied
@@ -732,7 +700,7 @@ test "a design with supplies that's kept in the weavers' folder is pointed out" 
     write_file(file, meter_of("ground", []))
     expect run_command("{file} {folder} --zoom 1") is CommandResult { exit_code: 0, stderr: "", .. }
 
-    write_file(file, meter_of("ground", [], [supply("indigo", "20 m", 1500)]))
+    write_file(file, meter_of("ground", [], [Supply { yarn: "indigo", cone: "20 m", price: 1500 }]))
     result = run_command("{file} {folder} --zoom 1")
     expect result.exit_code == 0
     expect result.stderr
@@ -786,7 +754,10 @@ test "ORDER gives each warp's turns, and a warp of whole turns stays" with scena
 }
 
 test "cones are bought for the warps as they're wound" with scenarios {
-  supplies = [supply("indigo", "160 m", 700), supply("gold", "50 m", 900, "32 m")]
+  supplies = [
+    Supply { yarn: "indigo", cone: "160 m", price: 700 },
+    Supply { yarn: "gold", cone: "50 m", price: 900, stock: "32 m" },
+  ]
   expect_printed(meter_of("ground band ground", ["copies = 3", "mill_turn = 3 m"], supplies), """
     CLOTH
       3 pieces, sewn side by side
@@ -894,7 +865,7 @@ test "a mill changes no picture, and the weavers are told its turns" with scenar
 }
 
 test "a comment that ends in a line separator doesn't swallow the copies" with scenarios {
-  supplies = [supply("indigo", "20 m", 1500)]
+  supplies = [Supply { yarn: "indigo", cone: "20 m", price: 1500 }]
   line_break = each("\u{2028}", "\r")
   with_designs(() => {
     forty = weave_into_out(meter_of("ground", ["copies = 40"], supplies))
@@ -943,22 +914,21 @@ test "a mistake's line and column go by every kind of line break" with scenarios
   )
 }
 
-// A cloth of one pass, from strips with these names and counts of weft and lifts.
-fn design_with_counts(counts: [(Str, Int, Int)], strips: Str) -> Text {
-  var source = "yarn red = #ff0000\n"
-  for (name, wefts, lifts) in counts {
-    source.add("strip {name} \{\nwarp = red\nthreading = 1\n")
-    source.add("weft = red*{wefts}\nlifts = 1*{lifts}\n}\n")
-  }
-
-  source + "cloth \{\nstrips = {strips}\nlength = 1 cm\nthreads_per_cm = 1\npasses_per_cm = 1\n}\n"
+fn strip_with_counts(name: Str, wefts: Int, lifts: Int) -> Strip {
+  Strip { name, weft: "indigo*{wefts}", lifts: "1*{lifts}" }
 }
 
 test "each strip that drifts is named once, in the cloth's order, and only on standard error"
     with scenarios {
-  counts = [("short", 4, 6), ("unused", 3, 2), ("even", 6, 2), ("long", 1006, 12), ("few", 2, 6)]
+  strips = [
+    strip_with_counts("short", 4, 6),
+    strip_with_counts("unused", 3, 2),
+    strip_with_counts("even", 6, 2),
+    strip_with_counts("long", 1006, 12),
+    strip_with_counts("few", 2, 6),
+  ]
   with_designs(() => {
-    result = weave_into_out(design_with_counts(counts, "even long@3 few short long"))
+    result = weave_into_out(Draft { strips, layout: "even long@3 few short long" }.source())
     expect result.exit_code == 0 and not result.stdout.contains("drift")
     expect read_file("out/instructions.txt") is some(sheet) and not sheet.contains("drift")
     expect result.stderr == """
@@ -970,8 +940,8 @@ test "each strip that drifts is named once, in the cloth's order, and only on st
 }
 
 test "a drift comes before the other notes, and only in a run that succeeds" with scenarios {
-  source = design_with_counts([("band", 2, 3)], "band")
-    .replace("cloth \{", supply("red", "1 m", 1) + "cloth \{")
+  supplies = [Supply { yarn: "indigo", cone: "1 m", price: 1 }]
+  source = Draft { strips: [strip_with_counts("band", 2, 3)], supplies, layout: "band" }.source()
   with_designs(() => {
     write_file("out/next.weave", source)
     write_file("out/strip-old.png", "")
@@ -988,9 +958,8 @@ test "a drift comes before the other notes, and only in a run that succeeds" wit
 }
 
 // The lines under LOOSE SPANS, which the instructions have to give too.
-fn expect_spans(strips: Str, layout: Str, spans: Str) {
-  source = "yarn indigo = #1b2559\nyarn cream = #f0e6cc\n{strips}\n"
-    + "cloth \{\nstrips = {layout}\nlength = 48 passes\nthreads_per_cm = 12\npasses_per_cm = 12\n}\n"
+fn expect_spans(strips: [Strip], layout: Str, spans: Str) {
+  source = Draft { strips, layout, length: "48 passes", per_cm: 12 }.source()
   with_designs(() => {
     result = weave_into_out(source)
     expect result.exit_code == 0 and result.stdout.cut_text("LOOSE SPANS\n").1 == "{spans}\n"
@@ -1000,16 +969,16 @@ fn expect_spans(strips: Str, layout: Str, spans: Str) {
 }
 
 test "a warning gives the passes in a piece that has an offset" with scenarios {
-  strip = """
-    strip rib \{
-      warp = indigo*24
-      threading = 1..4
-      weft = cream
-      lifts = mirror([1 3] [1 4] [1 2] [2 4] [1 3] [2 4])
-    }
-    """
+  strip = Strip {
+    name: "rib",
+    warp: "indigo*24",
+    threading: "1..4",
+    weft: "gold",
+    lifts: "mirror([1 3] [1 4] [1 2] [2 4] [1 3] [2 4])",
+  }
+
   expect_spans(
-    strip,
+    [strip],
     "rib@6",
     """
         warning: rib: the warp on frame 1 is loose on the face for 6 passes: 10-15, across the join after pass 12
@@ -1020,23 +989,24 @@ test "a warning gives the passes in a piece that has an offset" with scenarios {
 
 test "each mark with an offset gets one line, under warnings that list a warp's passes"
     with scenarios {
-  strips = """
-    strip rib \{
-      warp = indigo
-      threading = (1 2)*2 3*4 (1 2)*2 4
-      weft = cream*1000 indigo*6
-      lifts = [1 3] [2 3] [1 3] [2 3] 1 [2 3] 1 [2 3] [1 3] [2 3] [1 3] 2
-      longest_span = 3
-    }
-    strip plain \{
-      warp = cream*4
-      threading = 1..2
-      weft = indigo*3 cream*3
-      lifts = 1 2
-    }
-    """
+  ribbed = Strip {
+    name: "rib",
+    threading: "(1 2)*2 3*4 (1 2)*2 4",
+    weft: "gold*1000 indigo*6",
+    lifts: "[1 3] [2 3] [1 3] [2 3] 1 [2 3] 1 [2 3] [1 3] [2 3] [1 3] 2",
+    longest_span: 3,
+  }
+
+  plain = Strip {
+    name: "plain",
+    warp: "gold*4",
+    threading: "1..2",
+    weft: "indigo*3 gold*3",
+    lifts: "1 2",
+  }
+
   expect_spans(
-    strips,
+    [ribbed, plain],
     "rib@5 plain@1 rib rib@-1 rib@5 rib@12 rib@2@-2",
     """
         warning: rib: the warp on frame 3 is loose on the face for 4 passes: 1-4, 8-11
