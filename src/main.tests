@@ -3,33 +3,9 @@ import file_details
 import server/scenarios {
   CommandResult, check_concurrent, main_host, read_file, read_file_bytes, run_command, write_file,
 }
-import ./end_to_end/designs { Draft, Strip, Supply, meter_of, strips_named }
-
-const check = """
-  yarn indigo = #1d2b5c
-  yarn cream = #efe6cf
-  strip check \{
-    warp = mirror(indigo*4 cream*2)
-    threading = 1 2
-    weft = indigo*4 cream*4
-    lifts = 1 2
-  }
-  cloth \{
-    strips = check check@4 check
-    length = 10 cm
-    threads_per_cm = 4
-    passes_per_cm = 2
-  }
-  """
-
-fn with_designs(scene: fn()) {
-  typo = check.replace("cream*2", "crem*2")
-  scenarios.run(
-    main,
-    autostart: false,
-    files: [("check.weave", check), ("typo.weave", typo)],
-    scene,
-  )
+import ./end_to_end/designs { Draft, Strip, Supply, check, meter_of, strips_named }
+import ./end_to_end/machine {
+  expect_mistakes, expect_printed, files_in_out, named_close_up, on_machine, told, weave_into_out,
 }
 
 const check_summary = """
@@ -50,7 +26,8 @@ const check_summary = """
   """
 
 test "a design is woven" with scenarios {
-  with_designs(() => {
+  on_machine(() => {
+    write_file("check.weave", check)
     expect run_command("check.weave out") == CommandResult { stdout: check_summary }
     expect read_file_bytes("out/strip-check.png") is some(file) and file[1..4] == "PNG".bytes
     expect read_file("out/instructions.txt") is some(sheet)
@@ -59,7 +36,8 @@ test "a design is woven" with scenarios {
 }
 
 test "the zoom sets the picture's size" with scenarios {
-  with_designs(() => {
+  on_machine(() => {
+    write_file("check.weave", check)
     expect run_command("check.weave out --zoom 3").exit_code == 0
     expect read_file_bytes("out/cloth.png") is some(file)
       and file.be32(16) == 108
@@ -73,7 +51,9 @@ test "the zoom sets the picture's size" with scenarios {
 }
 
 test "a mistake in the design exits with 1, and other trouble with 2" with scenarios {
-  with_designs(() => {
+  on_machine(() => {
+    write_file("check.weave", check)
+    write_file("typo.weave", check.replace("cream*2", "crem*2"))
     expect run_command("typo.weave out") == CommandResult {
       exit_code: 1,
       stderr: "weave: typo.weave:4:26: crem isn't defined above this line\n",
@@ -90,7 +70,7 @@ test "a mistake in the design exits with 1, and other trouble with 2" with scena
 test "the design is never overwritten, and then nothing is saved" with scenarios {
   outputs = ["cloth.png", "strip-check.png", "instructions.txt"]
   design_name = outputs[each(0..3)]
-  with_designs(() => {
+  on_machine(() => {
     write_file(design_name, check)
     expect run_command("{design_name} .") == CommandResult {
       exit_code: 2,
@@ -104,7 +84,8 @@ test "the design is never overwritten, and then nothing is saved" with scenarios
 
 test "a file that can't be saved is reported" with scenarios {
   name = each("cloth.png", "strip-check.png", "instructions.txt")
-  with_designs(() => {
+  on_machine(() => {
+    write_file("check.weave", check)
     write_file("out/{name}/in-the-way", "")
     expect run_command("check.weave out")
       == CommandResult { exit_code: 2, stderr: "weave: can't save out/{name}: it's a folder\n" }
@@ -112,7 +93,8 @@ test "a file that can't be saved is reported" with scenarios {
 }
 
 test "a folder that can't be written in is reported" with scenarios {
-  with_designs(() => {
+  on_machine(() => {
+    write_file("check.weave", check)
     io.make_folders("out")
     file_details.chmod("out", 0o500)
     expect run_command("check.weave out") == CommandResult {
@@ -126,7 +108,7 @@ test "a folder that can't be written in is reported" with scenarios {
 fn threads_in(file_name: Str) -> Int? { Int(try read_file_bytes("out/{file_name}")?.be32(16)) / 12 }
 
 test "Band and band each keep their close-up on a disk that ignores capitals" with scenarios {
-  with_designs(() => {
+  on_machine(() => {
     main_host().edit_disk(disk => { disk.ignores_case = true })
     write_file("two.weave", strips_named(["Band", "band"]))
     expect run_command("two.weave out").exit_code == 0
@@ -137,7 +119,7 @@ test "Band and band each keep their close-up on a disk that ignores capitals" wi
 
 test "a close-up is numbered only if its name is taken, whatever the disk" with scenarios {
   ignores_case = each(false, true)
-  with_designs(() => {
+  on_machine(() => {
     main_host().edit_disk(disk => { disk.ignores_case = ignores_case })
     write_file("six.weave", strips_named(["ètù", "band", "Ètù", "etu", "ÈTÙ", "band2"]))
     expect run_command("six.weave out").exit_code == 0
@@ -148,7 +130,8 @@ test "a close-up is numbered only if its name is taken, whatever the disk" with 
 }
 
 test "a save that fails partway leaves no old instructions beside a new picture" with scenarios {
-  with_designs(() => {
+  on_machine(() => {
+    write_file("check.weave", check)
     expect run_command("check.weave out").exit_code == 0
     (old_picture, old_sheet) = (read_file_bytes("out/cloth.png"), read_file("out/instructions.txt"))
     write_file("new.weave", strips_named(["band"]))
@@ -163,7 +146,8 @@ test "a save that fails partway leaves no old instructions beside a new picture"
 
 // The folder out has been used for check.weave, and each file of revised.weave would differ.
 fn with_revision(scene: fn()) {
-  with_designs(() => {
+  on_machine(() => {
+    write_file("check.weave", check)
     write_file("revised.weave", check.replace("cream*2", "cream*3"))
     for command in ["check.weave old", "revised.weave new", "check.weave out"] {
       expect run_command("{command} --zoom 1").exit_code == 0
@@ -193,7 +177,8 @@ test "whatever fails, instructions are only found beside their own pictures" wit
 
 test "whatever fails, a run names its leftovers only if it succeeds, and keeps them"
     with scenarios {
-  with_designs(() => {
+  on_machine(() => {
+    write_file("check.weave", check)
     write_file("out/strip-old.png", "old")
     result = simulate(() => run_command("check.weave out --zoom 1"))
     if result.exit_code == 0 {
@@ -207,7 +192,7 @@ test "whatever fails, a run names its leftovers only if it succeeds, and keeps t
 }
 
 test "of two runs at once, just the later names the other's close-up" with scenarios {
-  with_designs(() => {
+  on_machine(() => {
     for name in ["a", "b"] { write_file("{name}.weave", strips_named([name])) }
     runs = ["a", "b"].map(name => scenarios.start_command("{name}.weave out --zoom 1"))
     expect runs.all(run => run.wait_for_exit(10s) == 0)
@@ -268,24 +253,12 @@ const zigzag_summary = """
 
   """
 
-fn weave_into_out(source: Str) -> CommandResult {
-  write_file("next.weave", source)
-  run_command("next.weave out --zoom 1")
-}
-
-// The file that the instructions name in the first line under a strip's heading.
-fn named_close_up(strip: Str) -> Text? {
-  sheet = try read_file("out/instructions.txt")
-  (_, rest) = sheet.cut_text("\nSTRIP {strip}\n  Its close-up is ")
-  (try rest).lines()[0].strip_suffix(".")
-}
-
 fn leftover_lines(names: [Str]) -> Text {
-  names.map(name => "weave: {name} isn't part of this cloth\n").join("")
+  told(names.map(name => "{name} isn't part of this cloth"))
 }
 
 test "a renamed strip's old close-up is named as a leftover, unless the run fails" with scenarios {
-  with_designs(() => {
+  on_machine(() => {
     expect weave_into_out(zigzag) == CommandResult { stdout: zigzag_summary }
     old_close_up = read_file_bytes("out/strip-zigzag.png")
 
@@ -307,7 +280,7 @@ test "a renamed strip's old close-up is named as a leftover, unless the run fail
 }
 
 test "the instructions say which strip a numbered close-up shows" with scenarios {
-  with_designs(() => {
+  on_machine(() => {
     expect weave_into_out(strips_named(["Band", "band"])).exit_code == 0
     expect named_close_up("Band") == "strip-Band.png"
     expect named_close_up("band") == "strip-band-2.png"
@@ -331,16 +304,6 @@ const own_files: [Str] = [
 type Pick = Int where 0 <= it < 8
 type Picks = List<Pick> where 1 <= it.size <= 4
 type Runs = List<Picks> where it.size <= 4
-
-// What each file in the folder out holds, under the name that the disk keeps.
-fn files_in_out() -> Map<Text, List<u8>> {
-  var files = Map<Text, List<u8>>()
-  for path, contents in main_host().edit_disk(disk => disk.files) {
-    if path.strip_prefix("out/") is some(name) { files[name] = contents }
-  }
-
-  files
-}
 
 // Weaves these strips into out, and tells what was saved there by what the files hold.
 fn check_next_run(strips: [Str]) {
@@ -368,7 +331,7 @@ test "each close-up in a folder that's used again is a strip's or a leftover" (
   own: List<Pick>,
   ignores_case: Bool,
 ) with scenarios {
-  with_designs(() => {
+  on_machine(() => {
     main_host().edit_disk(disk => { disk.ignores_case = ignores_case })
 
     // After write_file under other capitals, `disk.files` would disagree with the disk's listing.
@@ -385,7 +348,7 @@ test "each close-up in a folder that's used again is a strip's or a leftover" (
 
 test "a dropped strip's numbered close-up and the owner's own picture are leftovers"
     with scenarios {
-  with_designs(() => {
+  on_machine(() => {
     write_file("out/strip-photo.png", "my own file\n")
     write_file("out/strip-notes.txt", "my own notes\n")
     both = strips_named(["Band", "band"])
@@ -398,7 +361,7 @@ test "a dropped strip's numbered close-up and the owner's own picture are leftov
 
 test "Band renamed to band is only a leftover on a disk that keeps them apart" with scenarios {
   ignores_case = each(false, true)
-  with_designs(() => {
+  on_machine(() => {
     main_host().edit_disk(disk => { disk.ignores_case = ignores_case })
     expect weave_into_out(strips_named(["Band"])).exit_code == 0
     expect weave_into_out(strips_named(["band"])).stderr
@@ -408,7 +371,7 @@ test "Band renamed to band is only a leftover on a disk that keeps them apart" w
 
 test "a disk that only ignores some capitals can hold a leftover with the same letters"
     with scenarios {
-  with_designs(() => {
+  on_machine(() => {
     main_host().edit_disk(disk => { disk.ignores_case = true })
     for name in ["BẸ", "Bẹ"] { write_file("out/strip-{name}.png", "") }
     expect weave_into_out(strips_named(["bẹ"])).stderr == leftover_lines(["strip-BẸ.png"])
@@ -416,7 +379,8 @@ test "a disk that only ignores some capitals can hold a leftover with the same l
 }
 
 test "a run that can't save names no leftovers" with scenarios {
-  with_designs(() => {
+  on_machine(() => {
+    write_file("check.weave", check)
     write_file("out/strip-old.png", "")
     write_file("out/strip-check.png/in-the-way", "")
     expect run_command("check.weave out").stderr
@@ -487,21 +451,8 @@ const rib_summary = """
   """
 
 test "a span of 6 is overlong but one of 5 isn't, and an offset takes no yarn" with scenarios {
-  with_designs(() => {
+  on_machine(() => {
     expect weave_into_out(rib) == CommandResult { stdout: rib_summary }
-  })
-}
-
-fn expect_printed(source: Str, summary: Str) {
-  with_designs(() => {
-    expect weave_into_out(source) == CommandResult { stdout: summary }
-  })
-}
-
-fn expect_mistake(source: Str, message: Str) {
-  with_designs(() => {
-    expect weave_into_out(source) == CommandResult { exit_code: 1, stderr: "weave: {message}\n" }
-    expect not io.exists("out")
   })
 }
 
@@ -559,17 +510,16 @@ test "warps are filled a mark at a time, in the cloth's order" with scenarios {
 }
 
 test "a piece that doesn't fit on the longest warp is a mistake" with scenarios {
-  expect_mistake(
-    meter_of("ground band", ["longest_warp = 159 cm"]),
+  expect_mistakes(meter_of("ground band", ["longest_warp = 159 cm"]), [
     "next.weave:16:1: longest_warp is too short: one piece and its loom waste take 160 cm",
-  )
+  ])
 }
 
 const too_much = "a count, a cost or a length in cm would be over 10^18"
 
 test "an order whose warp is over 10^18 cm is a mistake" with scenarios {
   settings = ["copies = 2147483647", "loom_waste = 21474000 m", "longest_warp = 21474002 m"]
-  expect_mistake(meter_of("ground band", settings), too_much)
+  expect_mistakes(meter_of("ground band", settings), [too_much])
 }
 
 test "cones are bought without an order, and an unused yarn's supply is ignored" with scenarios {
@@ -647,19 +597,19 @@ test "with any supply, each yarn that's used and has none is named, in YARN's or
     with scenarios {
   (supplied, lacking) = each(("indigo", "gold"), ("gold", "indigo"), ("wine", "indigo gold"))
   lines = lacking.words().map(yarn => "{yarn} needs a supply, since another yarn has one")
-  expect_mistake(
+  expect_mistakes(
     meter_of(
       "band ground",
       ["copies = 2"],
       [Supply { yarn: supplied, cone: "2500 m", price: 4200 }],
     ),
-    lines.join("\nweave: "),
+    lines,
   )
 }
 
 test "a cost over 10^18 is a mistake" with scenarios {
   supplies = [Supply { yarn: "indigo", cone: "1 cm", price: 2_000_000_000 }]
-  expect_mistake(meter_of("ground", ["copies = 2000000000"], supplies), too_much)
+  expect_mistakes(meter_of("ground", ["copies = 2000000000"], supplies), [too_much])
 }
 
 // This takes 510,000,000 cm of indigo, so with the stock, its cones alone cost 10^18.
@@ -672,15 +622,14 @@ fn costly(gold_price: Int) -> Text {
 }
 
 test "the costs may add up to 10^18, but to no more" with scenarios {
-  with_designs(() => {
+  on_machine(() => {
     expect weave_into_out(costly(0)).stdout.contains("  1,000,000,000,000,000,000\n\n")
-    expect weave_into_out(costly(1))
-      == CommandResult { exit_code: 1, stderr: "weave: {too_much}\n" }
+    expect weave_into_out(costly(1)) == CommandResult { exit_code: 1, stderr: told([too_much]) }
   })
 }
 
 test "the weavers' folder is just what it would be with no supplies" with scenarios {
-  with_designs(() => {
+  on_machine(() => {
     expect weave_into_out(meter_of("ground band", ["copies = 3"])).exit_code == 0
     unsupplied = files_in_out()
     supplies = [
@@ -696,7 +645,7 @@ test "the weavers' folder is just what it would be with no supplies" with scenar
 test "a design with supplies that's kept in the weavers' folder is pointed out" with scenarios {
   (file, folder) =
     each(("next.weave", "."), ("out/next.weave", "out"), ("out/mine/next.weave", "out"))
-  with_designs(() => {
+  on_machine(() => {
     write_file(file, meter_of("ground", []))
     expect run_command("{file} {folder} --zoom 1") is CommandResult { exit_code: 0, stderr: "", .. }
 
@@ -843,7 +792,7 @@ test "a mill's turn of nothing, or in passes, is a mistake" with scenarios {
     ("0 cm", "21:13: a length has to be from 1 to 2,147,483,647"),
     ("40 passes", "21:16: expected cm or m, but found 'p'"),
   )
-  expect_mistake(meter_of("ground band ground", ["mill_turn = {turn}"]), "next.weave:{message}")
+  expect_mistakes(meter_of("ground band ground", ["mill_turn = {turn}"]), ["next.weave:{message}"])
 }
 
 test "a mill changes no picture, and the weavers are told its turns" with scenarios {
@@ -854,7 +803,7 @@ test "a mill changes no picture, and the weavers are told its turns" with scenar
       "For warp 1, wind 10 threads, each 3.80 m long (1 turn), and weave 3 band.",
     ),
   )
-  with_designs(() => {
+  on_machine(() => {
     pictures = ["out/cloth.png", "out/strip-ground.png", "out/strip-band.png"]
     expect weave_into_out(meter_of("ground band ground", [])).exit_code == 0
     without_mill = pictures.map(file => read_file_bytes(file))
@@ -867,7 +816,7 @@ test "a mill changes no picture, and the weavers are told its turns" with scenar
 test "a comment that ends in a line separator doesn't swallow the copies" with scenarios {
   supplies = [Supply { yarn: "indigo", cone: "20 m", price: 1500 }]
   line_break = each("\u{2028}", "\r")
-  with_designs(() => {
+  on_machine(() => {
     forty = weave_into_out(meter_of("ground", ["copies = 40"], supplies))
     expect forty.stdout.contains("\n  40 cloths, 40 pieces\n")
     expect weave_into_out(meter_of("ground", ["// how many{line_break}copies = 40"], supplies))
@@ -908,10 +857,9 @@ test "a design with every kind of line break" with scenarios {
 }
 
 test "a mistake's line and column go by every kind of line break" with scenarios {
-  expect_mistake(
-    "yarn indigo = #1b2559\r\n// one\r// two\u{2028}\r\nlet edge = gould*2\n",
+  expect_mistakes("yarn indigo = #1b2559\r\n// one\r// two\u{2028}\r\nlet edge = gould*2\n", [
     "next.weave:5:12: gould isn't defined above this line",
-  )
+  ])
 }
 
 fn strip_with_counts(name: Str, wefts: Int, lifts: Int) -> Strip {
@@ -927,7 +875,7 @@ test "each strip that drifts is named once, in the cloth's order, and only on st
     strip_with_counts("long", 1006, 12),
     strip_with_counts("few", 2, 6),
   ]
-  with_designs(() => {
+  on_machine(() => {
     result = weave_into_out(Draft { strips, layout: "even long@3 few short long" }.source())
     expect result.exit_code == 0 and not result.stdout.contains("drift")
     expect read_file("out/instructions.txt") is some(sheet) and not sheet.contains("drift")
@@ -942,7 +890,7 @@ test "each strip that drifts is named once, in the cloth's order, and only on st
 test "a drift comes before the other notes, and only in a run that succeeds" with scenarios {
   supplies = [Supply { yarn: "indigo", cone: "1 m", price: 1 }]
   source = Draft { strips: [strip_with_counts("band", 2, 3)], supplies, layout: "band" }.source()
-  with_designs(() => {
+  on_machine(() => {
     write_file("out/next.weave", source)
     write_file("out/strip-old.png", "")
     expect run_command("out/next.weave out --zoom 1").stderr == """
@@ -960,7 +908,7 @@ test "a drift comes before the other notes, and only in a run that succeeds" wit
 // The lines under LOOSE SPANS, which the instructions have to give too.
 fn expect_spans(strips: [Strip], layout: Str, spans: Str) {
   source = Draft { strips, layout, length: "48 passes", per_cm: 12 }.source()
-  with_designs(() => {
+  on_machine(() => {
     result = weave_into_out(source)
     expect result.exit_code == 0 and result.stdout.cut_text("LOOSE SPANS\n").1 == "{spans}\n"
     expect read_file("out/instructions.txt") is some(sheet)

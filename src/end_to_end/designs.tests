@@ -66,3 +66,21 @@ pub fn meter_of(layout: Str, settings: [Str], supplies: [Supply] = []) -> Text {
     settings: settings.map(line => copy line),
   }.source()
 }
+
+// A small, sound design that draws no warning or note.
+pub const check = """
+  yarn indigo = #1d2b5c
+  yarn cream = #efe6cf
+  strip check \{
+    warp = mirror(indigo*4 cream*2)
+    threading = 1 2
+    weft = indigo*4 cream*4
+    lifts = 1 2
+  }
+  cloth \{
+    strips = check check@4 check
+    length = 10 cm
+    threads_per_cm = 4
+    passes_per_cm = 2
+  }
+  """
