@@ -1,11 +1,8 @@
-// These tests run the real main on a simulated machine.
-import file_details
-import server/scenarios {
-  CommandResult, check_concurrent, main_host, read_file, read_file_bytes, run_command, write_file,
-}
-import ./end_to_end/designs { Draft, Strip, Supply, check, meter_of, strips_named }
+// The command line and the exit codes. Each other subject has its own file in end_to_end/.
+import server/scenarios { CommandResult, read_file, read_file_bytes, run_command, write_file }
+import ./end_to_end/designs { Draft, Strip, Supply, check, meter_of }
 import ./end_to_end/machine {
-  expect_mistakes, expect_printed, files_in_out, named_close_up, on_machine, told, weave_into_out,
+  expect_mistakes, expect_printed, files_in_out, on_machine, told, weave_into_out,
 }
 
 const check_summary = """
@@ -64,352 +61,6 @@ test "a mistake in the design exits with 1, and other trouble with 2" with scena
     expect run_command("check.weave").exit_code == 2
     expect run_command("check.weave typo.weave").exit_code == 2
     expect read_file("out/instructions.txt") is none
-  })
-}
-
-test "the design is never overwritten, and then nothing is saved" with scenarios {
-  outputs = ["cloth.png", "strip-check.png", "instructions.txt"]
-  design_name = outputs[each(0..3)]
-  on_machine(() => {
-    write_file(design_name, check)
-    expect run_command("{design_name} .") == CommandResult {
-      exit_code: 2,
-      stderr: "weave: the design would be overwritten, so choose another folder\n",
-    }
-
-    expect read_file(design_name) == check
-    expect outputs.all(name => name == design_name or read_file_bytes(name) is none)
-  })
-}
-
-test "a file that can't be saved is reported" with scenarios {
-  name = each("cloth.png", "strip-check.png", "instructions.txt")
-  on_machine(() => {
-    write_file("check.weave", check)
-    write_file("out/{name}/in-the-way", "")
-    expect run_command("check.weave out")
-      == CommandResult { exit_code: 2, stderr: "weave: can't save out/{name}: it's a folder\n" }
-  })
-}
-
-test "a folder that can't be written in is reported" with scenarios {
-  on_machine(() => {
-    write_file("check.weave", check)
-    io.make_folders("out")
-    file_details.chmod("out", 0o500)
-    expect run_command("check.weave out") == CommandResult {
-      exit_code: 2,
-      stderr: "weave: can't save out/instructions.txt: access is denied\n",
-    }
-  })
-}
-
-// How many threads wide the strip in a close-up is.
-fn threads_in(file_name: Str) -> Int? { Int(try read_file_bytes("out/{file_name}")?.be32(16)) / 12 }
-
-test "Band and band each keep their close-up on a disk that ignores capitals" with scenarios {
-  on_machine(() => {
-    main_host().edit_disk(disk => { disk.ignores_case = true })
-    write_file("two.weave", strips_named(["Band", "band"]))
-    expect run_command("two.weave out").exit_code == 0
-    expect threads_in("strip-Band.png") == 1
-    expect threads_in("strip-band-2.png") == 2
-  })
-}
-
-test "a close-up is numbered only if its name is taken, whatever the disk" with scenarios {
-  ignores_case = each(false, true)
-  on_machine(() => {
-    main_host().edit_disk(disk => { disk.ignores_case = ignores_case })
-    write_file("six.weave", strips_named(["ètù", "band", "Ètù", "etu", "ÈTÙ", "band2"]))
-    expect run_command("six.weave out").exit_code == 0
-    for at, name in ["ètù", "band", "Ètù-2", "etu", "ÈTÙ-3", "band2"] {
-      expect threads_in("strip-{name}.png") == at + 1
-    }
-  })
-}
-
-test "a save that fails partway leaves no old instructions beside a new picture" with scenarios {
-  on_machine(() => {
-    write_file("check.weave", check)
-    expect run_command("check.weave out").exit_code == 0
-    (old_picture, old_sheet) = (read_file_bytes("out/cloth.png"), read_file("out/instructions.txt"))
-    write_file("new.weave", strips_named(["band"]))
-
-    // There's room for the cloth's one pixel, but not for the close-up.
-    main_host().edit_disk(disk => { disk.max_file_size = 100 })
-    expect run_command("new.weave out --zoom 1").exit_code == 2
-    expect read_file_bytes("out/cloth.png") != old_picture
-    expect read_file("out/instructions.txt") != old_sheet
-  })
-}
-
-// The folder out has been used for check.weave, and each file of revised.weave would differ.
-fn with_revision(scene: fn()) {
-  on_machine(() => {
-    write_file("check.weave", check)
-    write_file("revised.weave", check.replace("cream*2", "cream*3"))
-    for command in ["check.weave old", "revised.weave new", "check.weave out"] {
-      expect run_command("{command} --zoom 1").exit_code == 0
-    }
-
-    scene()
-  })
-}
-
-fn out_matches(folder: Str) -> Bool {
-  ["cloth.png", "strip-check.png", "instructions.txt"].all(
-    name => read_file_bytes("out/{name}") == read_file_bytes("{folder}/{name}")
-  )
-}
-
-test "whatever fails, instructions are only found beside their own pictures" with scenarios {
-  with_revision(() => {
-    result = simulate(() => run_command("revised.weave out --zoom 1"))
-    if result.exit_code == 0 { expect out_matches("new") }
-    expect out_matches("old")
-      or out_matches("new")
-      or read_file("out/instructions.txt") is some(note) and note.starts_with("UNFINISHED")
-
-    expect run_command("revised.weave out --zoom 1").exit_code == 0 and out_matches("new")
-  })
-}
-
-test "whatever fails, a run names its leftovers only if it succeeds, and keeps them"
-    with scenarios {
-  on_machine(() => {
-    write_file("check.weave", check)
-    write_file("out/strip-old.png", "old")
-    result = simulate(() => run_command("check.weave out --zoom 1"))
-    if result.exit_code == 0 {
-      expect result.stderr == leftover_lines(["strip-old.png"])
-        or (result.stderr.starts_with("weave: can't look for") and result.stderr.lines().size == 1)
-    }
-
-    expect result.exit_code == 0 or not result.stderr.contains("strip-old.png")
-    expect read_file("out/strip-old.png") == "old"
-  })
-}
-
-test "of two runs at once, just the later names the other's close-up" with scenarios {
-  on_machine(() => {
-    for name in ["a", "b"] { write_file("{name}.weave", strips_named([name])) }
-    runs = ["a", "b"].map(name => scenarios.start_command("{name}.weave out --zoom 1"))
-    expect runs.all(run => run.wait_for_exit(10s) == 0)
-    expect runs.map(run => run.stderr())
-      == if named_close_up("a") is none {
-        ["", leftover_lines(["strip-a.png"])]
-      } else {
-        [leftover_lines(["strip-b.png"]), ""]
-      }
-  })
-}
-
-test "two runs into one folder act as if one came after the other" with scenarios {
-  with_revision(() => check_concurrent("revised.weave out --zoom 1", "check.weave out --zoom 2"))
-}
-
-test "a disk with no locks can still be saved to" with scenarios {
-  with_revision(() => {
-    main_host().edit_disk(disk => { disk.has_flock = false })
-    expect run_command("revised.weave out --zoom 1").exit_code == 0 and out_matches("new")
-  })
-}
-
-// The design in README.md.
-const zigzag = """
-  yarn indigo = #1b2559
-  yarn gold = #e3aa2e
-  let twill = [1 2] [2 3] [3 4] [1 4]
-  strip zigzag \{
-    warp = mirror(gold*2 indigo*22)
-    threading = point(1..4)
-    weft = gold*24 indigo*24
-    lifts = twill
-    longest_span = 3
-  }
-  cloth \{
-    strips = (zigzag zigzag@24)*4
-    length = 30 cm
-    threads_per_cm = 16
-    passes_per_cm = 16
-  }
-  """
-
-const zigzag_summary = """
-  CLOTH
-    8 pieces, sewn side by side
-    24.0 cm wide, 384 threads
-    30.0 cm long, 480 passes
-
-  YARN, with 10% take-up, and 50 cm of loom waste on each warp
-    yarn       threads  passes      warp      weft    in all
-    indigo         352   1,920  138.16 m   63.36 m  201.52 m
-    gold            32   1,920   12.56 m   63.36 m   75.92 m
-    all yarns      384   3,840  150.72 m  126.72 m  277.44 m
-
-  LOOSE SPANS
-    zigzag: none longer than 3
-
-  """
-
-fn leftover_lines(names: [Str]) -> Text {
-  told(names.map(name => "{name} isn't part of this cloth"))
-}
-
-test "a renamed strip's old close-up is named as a leftover, unless the run fails" with scenarios {
-  on_machine(() => {
-    expect weave_into_out(zigzag) == CommandResult { stdout: zigzag_summary }
-    old_close_up = read_file_bytes("out/strip-zigzag.png")
-
-    chevron = zigzag.replace("zigzag", "chevron")
-    renamed = CommandResult {
-      stdout: zigzag_summary.replace("zigzag", "chevron"),
-      stderr: "weave: strip-zigzag.png isn't part of this cloth\n",
-    }
-
-    expect weave_into_out(chevron) == renamed
-    expect weave_into_out(chevron.replace("gold*24", "gould*24")) == CommandResult {
-      exit_code: 1,
-      stderr: "weave: next.weave:7:10: gould isn't defined above this line\n",
-    }
-
-    expect weave_into_out(chevron) == renamed
-    expect read_file_bytes("out/strip-zigzag.png") == old_close_up
-  })
-}
-
-test "the instructions say which strip a numbered close-up shows" with scenarios {
-  on_machine(() => {
-    expect weave_into_out(strips_named(["Band", "band"])).exit_code == 0
-    expect named_close_up("Band") == "strip-Band.png"
-    expect named_close_up("band") == "strip-band-2.png"
-  })
-}
-
-// The simulated disk that ignores capitals doesn't know that Ẹ is one, as some real ones don't.
-const strip_names: [Str] = ["band", "Band", "BAND", "ètù", "Ètù", "bẹ", "Bẹ", "BẸ"]
-
-const own_files: [Str] = [
-  "strip-photo.png",
-  "strip-.png",
-  "strip-band-2.png",
-  "strip-e\u{300}tu\u{300}.png",
-  "Strip-band.png",
-  "strip-band.PNG",
-  "strip-band.png.txt",
-  "old/strip-band.png",
-]
-
-type Pick = Int where 0 <= it < 8
-type Picks = List<Pick> where 1 <= it.size <= 4
-type Runs = List<Picks> where it.size <= 4
-
-// Weaves these strips into out, and tells what was saved there by what the files hold.
-fn check_next_run(strips: [Str]) {
-  earlier = files_in_out().keys()
-  for name in earlier { write_file("out/{name}", "untouched") }
-  result = weave_into_out(strips_named(strips))
-  expect result.exit_code == 0
-
-  // Unlike read_file_bytes, io.read finds a file that the disk keeps under its old capitals.
-  for at, strip in strips {
-    expect named_close_up(strip) is some(name) and io.read("out/{name}").be32(16) == 12 * (at + 1)
-  }
-
-  files = files_in_out()
-  untouched = files.keys().filter(name => files.get(name) == "untouched".bytes)
-  expect earlier.all(name => files.has(name))
-  expect files.size - untouched.size == strips.size + 2
-
-  leftovers = untouched.filter(name => name.starts_with("strip-") and name.ends_with(".png"))
-  expect result.stderr == leftover_lines(leftovers.sorted().map(name => name[..]))
-}
-
-test "each close-up in a folder that's used again is a strip's or a leftover" (
-  runs: Runs,
-  own: List<Pick>,
-  ignores_case: Bool,
-) with scenarios {
-  on_machine(() => {
-    main_host().edit_disk(disk => { disk.ignores_case = ignores_case })
-
-    // After write_file under other capitals, `disk.files` would disagree with the disk's listing.
-    io.make_folders("out/old")
-    for pick in own {
-      io.Folder.open_to_edit("out").save(own_files[pick], "my own")
-    }
-
-    for picks in runs {
-      check_next_run(Set.of(picks).keys().map(pick => strip_names[pick]))
-    }
-  })
-}
-
-test "a dropped strip's numbered close-up and the owner's own picture are leftovers"
-    with scenarios {
-  on_machine(() => {
-    write_file("out/strip-photo.png", "my own file\n")
-    write_file("out/strip-notes.txt", "my own notes\n")
-    both = strips_named(["Band", "band"])
-    expect weave_into_out(both).stderr == leftover_lines(["strip-photo.png"])
-    expect weave_into_out(both.replace("= Band band", "= band band")).stderr
-      == leftover_lines(["strip-Band.png", "strip-band-2.png", "strip-photo.png"])
-    expect read_file("out/strip-photo.png") == "my own file\n"
-  })
-}
-
-test "Band renamed to band is only a leftover on a disk that keeps them apart" with scenarios {
-  ignores_case = each(false, true)
-  on_machine(() => {
-    main_host().edit_disk(disk => { disk.ignores_case = ignores_case })
-    expect weave_into_out(strips_named(["Band"])).exit_code == 0
-    expect weave_into_out(strips_named(["band"])).stderr
-      == if ignores_case { "" } else { leftover_lines(["strip-Band.png"]) }
-  })
-}
-
-test "a disk that only ignores some capitals can hold a leftover with the same letters"
-    with scenarios {
-  on_machine(() => {
-    main_host().edit_disk(disk => { disk.ignores_case = true })
-    for name in ["BẸ", "Bẹ"] { write_file("out/strip-{name}.png", "") }
-    expect weave_into_out(strips_named(["bẹ"])).stderr == leftover_lines(["strip-BẸ.png"])
-  })
-}
-
-test "a run that can't save names no leftovers" with scenarios {
-  on_machine(() => {
-    write_file("check.weave", check)
-    write_file("out/strip-old.png", "")
-    write_file("out/strip-check.png/in-the-way", "")
-    expect run_command("check.weave out").stderr
-      == "weave: can't save out/strip-check.png: it's a folder\n"
-  })
-}
-
-test "a folder that can't be listed is saved to, and a line says so" with scenarios {
-  with_revision(() => {
-    write_file("out/strip-old.png", "")
-    file_details.chmod("out", 0o300)
-    result = run_command("revised.weave out --zoom 1")
-    expect result.stderr == "weave: can't look for leftovers in out: access is denied\n"
-    expect result.exit_code == 0 and out_matches("new")
-  })
-}
-
-test "two runs into a folder that can't be listed still take turns" with scenarios {
-  with_revision(() => {
-    file_details.chmod("out", 0o300)
-    check_concurrent("revised.weave out --zoom 1", "check.weave out --zoom 2")
-  })
-}
-
-test "another user's lock file doesn't stop a run" with scenarios {
-  with_revision(() => {
-    file_details.chmod("out", 0o300)
-    main_host().edit_disk(disk => { disk.denied = ["out/.weave-lock"] })
-    expect run_command("revised.weave out --zoom 1").exit_code == 0 and out_matches("new")
   })
 }
 
