@@ -3,6 +3,9 @@ import server/scenarios { CommandResult, run_command, write_file }
 import ./designs { Supply, meter_of }
 import ./machine { expect_mistakes, expect_printed, files_in_out, on_machine, weave_into_out }
 
+const privacy_line =
+  "weave: the design has your prices, so take it out of the folder before the weavers get it\n"
+
 test "cones are bought without an order, and an unused yarn's supply is ignored" with scenarios {
   supplies = [
     Supply { yarn: "wine", cone: "5 m", price: 100, stock: "3 m" },
@@ -147,7 +150,39 @@ test "a design with supplies that's kept in the weavers' folder is pointed out" 
     write_file(file, meter_of("ground", [], [Supply { yarn: "indigo", cone: "20 m", price: 1500 }]))
     result = run_command("{file} {folder} --zoom 1")
     expect result.exit_code == 0
-    expect result.stderr
-      == "weave: the design has your prices, so take it out of the folder before the weavers get it\n"
+    expect result.stderr == privacy_line
+  })
+}
+
+test "TO BUY is still printed for a design that's in the weavers' folder" with scenarios {
+  supplies = [Supply { yarn: "indigo", cone: "25 m", price: 1500 }]
+  summary = """
+    CLOTH
+      1 piece, sewn side by side
+      2.0 cm wide, 20 threads
+      100.0 cm long, 1,000 passes
+
+    ORDER
+      1 cloth, 1 piece
+      ground warp 1: 1.60 m, for 1 ground
+
+    YARN, with 10% take-up, and 50 cm of loom waste on each warp
+      yarn       threads  passes     warp     weft   in all
+      indigo          20   1,000  32.00 m  22.00 m  54.00 m
+      all yarns       20   1,000  32.00 m  22.00 m  54.00 m
+
+    TO BUY
+      yarn        needed  in stock  cones  left over   cost
+      indigo     54.00 m    0.00 m      3    21.00 m  4,500
+      all yarns  54.00 m    0.00 m      3    21.00 m  4,500
+
+    LOOSE SPANS
+      ground: none longer than 5
+
+    """
+  on_machine(() => {
+    write_file("out/mine.weave", meter_of("ground", ["copies = 1"], supplies))
+    expect run_command("out/mine.weave out --zoom 1")
+      == CommandResult { stdout: summary, stderr: privacy_line }
   })
 }

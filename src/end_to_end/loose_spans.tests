@@ -1,7 +1,7 @@
 // The warnings of loose spans, and the lines that give each mark's passes.
-import server/scenarios { CommandResult, read_file }
+import server/scenarios { read_file }
 import ./designs { Draft, Strip }
-import ./machine { on_machine, weave_into_out }
+import ./machine { expect_printed, on_machine, weave_into_out }
 
 const rib = """
   yarn indigo = #1b2559
@@ -52,9 +52,7 @@ fn expect_spans(strips: [Strip], layout: Str, spans: Str) {
 }
 
 test "a span of 6 is overlong but one of 5 isn't, and an offset takes no yarn" with scenarios {
-  on_machine(() => {
-    expect weave_into_out(rib) == CommandResult { stdout: rib_summary }
-  })
+  expect_printed(rib, rib_summary)
 }
 
 test "a warning gives the passes in a piece that has an offset" with scenarios {
@@ -110,4 +108,33 @@ test "each mark with an offset gets one line, under warnings that list a warp's 
         plain: none longer than 5
       """,
   )
+}
+
+test "a mark's line gives the same spans as its warning, however short the piece" with scenarios {
+  lifts = "mirror([1 3] [1 4] [1 2] [2 4] [1 3] [2 4])"
+  strips = [
+    Strip { name: "spare", warp: "wine*4", weft: "wine" },
+    Strip { name: "rib", warp: "indigo*24", threading: "1..4", weft: "gold", lifts },
+    Strip { name: "slack", warp: "gold*4", threading: "1 2", lifts: "[] 1" },
+  ]
+  draft = Draft { strips, layout: "rib@6 slack@1", length: "8 passes", per_cm: 10 }
+  expect_printed(draft.source(), """
+    CLOTH
+      2 pieces, sewn side by side
+      2.8 cm wide, 28 threads
+      0.8 cm long, 8 passes
+
+    YARN, with 10% take-up, and 50 cm of loom waste on each warp
+      yarn       threads  passes     warp    weft   in all
+      indigo          24       8  12.24 m  0.04 m  12.28 m
+      gold             4       8   2.04 m  0.22 m   2.26 m
+      all yarns       28      16  14.28 m  0.26 m  14.54 m
+
+    LOOSE SPANS
+      warning: rib: the warp on frame 1 is loose on the face for 6 passes: 10-15, across the join after pass 12
+        in rib@6: 4-9
+      warning: slack: the warp on frame 2 is never bound, and lies on the back
+      warning: slack: the weft of lift [] is never bound, and lies on the face
+
+    """)
 }

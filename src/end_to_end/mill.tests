@@ -48,6 +48,30 @@ test "ORDER gives each warp's turns, and a warp of whole turns stays" with scena
     """)
 }
 
+test "a warp's whole turns have to fit the longest warp" with scenarios {
+  settings = ["copies = 8", "longest_warp = 5 m", "mill_turn = 2 m"]
+  expect_printed(meter_of("ground", settings), """
+    CLOTH
+      1 piece, sewn side by side
+      2.0 cm wide, 20 threads
+      100.0 cm long, 1,000 passes
+
+    ORDER
+      8 cloths, 8 pieces
+      ground warps 1-2: 4.00 m (2 turns), for 3 ground
+      ground warp 3: 4.00 m (2 turns), for 2 ground
+
+    YARN, with 10% take-up, and 50 cm of loom waste on each warp
+      yarn       threads  passes      warp      weft    in all
+      indigo         160   8,000  240.00 m  176.00 m  416.00 m
+      all yarns      160   8,000  240.00 m  176.00 m  416.00 m
+
+    LOOSE SPANS
+      ground: none longer than 5
+
+    """)
+}
+
 test "a mill of 1 cm adds no warp, and its turns have commas" with scenarios {
   expect_printed(meter_of("ground band ground", ["copies = 10", "mill_turn = 1 cm"]), """
     CLOTH
