@@ -1,15 +1,13 @@
 // Reads a design: its yarns, supplies, sequences and strips, and last the cloth that they make.
-import ./buying { Supplies, Supply }
+import ./block
+import ./buying { Price, Supplies, Supply }
 import ./expressions { Function, Names, Sequence }
 import ./loom {
-  Centimeters, Cloth, Color, Count, Frame, Lift, Order, Piece, Strip, Yarn, YarnId, max_count,
+  Centimeters, Cloth, Color, Count, Frame, Lift, Order, Percent, Piece, Strip, Yarn, YarnId,
+  max_count,
 }
 import ./reader { Reader }
 import ./warps
-
-const default_longest_span = 5
-const default_take_up = 10
-const default_loom_waste = 50
 
 pub data Design { cloth: Cloth, supplies: Supplies }
 
@@ -28,6 +26,30 @@ type ClothKey =
   | mill_turn
 
 type Length = cm(Count) | passes(Count)
+
+// What each kind of block has set so far. A setting starts as its default, or as none if it has no
+// default.
+data SupplySettings { cone: Count? = none, price: Price? = none, stock: Centimeters = 0 }
+
+data StripSettings {
+  warp: List<YarnId>? = none,
+  threading: List<Frame>? = none,
+  weft: List<YarnId>? = none,
+  lifts: List<Lift>? = none,
+  longest_span: Count = 5,
+}
+
+data ClothSettings {
+  strips: List<Piece>? = none,
+  length: Length? = none,
+  threads_per_cm: Count? = none,
+  passes_per_cm: Count? = none,
+  take_up: Percent = 10,
+  loom_waste: Centimeters = 50,
+  copies: Count? = none,
+  longest_warp: Centimeters? = none,
+  mill_turn: Count? = none,
+}
 
 pub fn parse(source: Str) -> Design {
   text = reader.with_lf_breaks(source.trim_prefix("\u{feff}"))
@@ -105,24 +127,6 @@ fn read_color(edit input: Reader) -> Color {
   Color { red: u8.wrap(rgb >> 16), green: u8.wrap(rgb >> 8), blue: u8.wrap(rgb) }
 }
 
-// Reads the `key =` that begins the next line of a block, or returns none at its closing brace.
-fn read_key<K: Copy>(
-  edit input: Reader,
-  edit seen: Set<Text>,
-  keys: [K],
-  name_of: fn(K) -> Text,
-) -> K? {
-  input.skip_blank_lines()
-  if input.eat("}") { return none }
-  start = input.position()
-  name = input.name() else ""
-  key = keys.first_where(each => name_of(each) == name)
-    else fail input.error_at(start, "expected {keys.map(name_of).join(", ")} or '}'")
-  if not seen.add(name) { fail input.error_at(start, "{name} is set twice") }
-  input.need("=")
-  key
-}
-
 // A name from `let` won't do, even if it stands for just one yarn.
 fn read_supplied_yarn(edit input: Reader, names: Names, yarns: [Yarn]) -> YarnId {
   start = input.position()
@@ -133,47 +137,46 @@ fn read_supplied_yarn(edit input: Reader, names: Names, yarns: [Yarn]) -> YarnId
 }
 
 fn read_supply(edit input: Reader, start: Size) -> Supply {
-  var supply = Supply { cone_cm: 1, price: 0, stock_cm: 0 }, seen = Set<Text>()
-  input.need("\{")
-  while read_key(edit input, edit seen, SupplyKey.all, key => key.name) is some(key) {
+  var settings = SupplySettings {}
+  var lines = block.open(edit input, "this supply", start, SupplyKey.all)
+  while lines.next_key(edit input) is some(key) {
     match key {
-      :cone => supply.cone_cm = read_centimeters(edit input, 1)
-      :price => supply.price = input.number("a price", 0, max_count)
-      :stock => supply.stock_cm = read_centimeters(edit input, 0)
+      :cone => settings.cone = read_centimeters(edit input, 1)
+      :price => settings.price = input.number("a price", 0, max_count)
+      :stock => settings.stock = read_centimeters(edit input, 0)
     }
 
     input.end_line()
   }
 
-  for key in ["cone", "price"] {
-    if not seen.has(key) { fail input.error_at(start, "this supply has no {key}") }
+  Supply {
+    cone_cm: lines.required(input, :cone, settings.cone),
+    price: lines.required(input, :price, settings.price),
+    stock_cm: settings.stock,
   }
-
-  supply
 }
 
 fn read_strip(edit input: Reader, names: Names, name: Str, start: Size) -> Strip {
   claim if succeeds { result.name == name }
 
-  var warp = List<YarnId>(), threading = List<Frame>(), weft = List<YarnId>(), lifts = List<Lift>()
-  var longest_span = default_longest_span, seen = Set<Text>()
-  input.need("\{")
-  while read_key(edit input, edit seen, StripKey.all, key => key.name) is some(key) {
+  var settings = StripSettings {}
+  var lines = block.open(edit input, name, start, StripKey.all)
+  while lines.next_key(edit input) is some(key) {
     match key {
-      :warp => warp = read_yarns(edit input, names)
-      :threading => threading = expressions.read_frames(edit input, names)
-      :weft => weft = read_yarns(edit input, names)
-      :lifts => lifts = read_lifts(edit input, names)
-      :longest_span => longest_span = input.number("a span", 1, max_count)
+      :warp => settings.warp = read_yarns(edit input, names)
+      :threading => settings.threading = expressions.read_frames(edit input, names)
+      :weft => settings.weft = read_yarns(edit input, names)
+      :lifts => settings.lifts = read_lifts(edit input, names)
+      :longest_span => settings.longest_span = input.number("a span", 1, max_count)
     }
 
     input.end_line()
   }
 
-  for key in ["warp", "threading", "weft", "lifts"] {
-    if not seen.has(key) { fail input.error_at(start, "{name} has no {key}") }
-  }
-
+  warp = lines.required(input, :warp, take settings.warp)
+  threading = lines.required(input, :threading, take settings.threading)
+  weft = lines.required(input, :weft, take settings.weft)
+  lifts = lines.required(input, :lifts, take settings.lifts)
   threads = loom.thread_warp(warp, threading) else {
     sizes = "a warp of {warp.size} and a threading of {threading.size}"
     advice = "one has to go into the other exactly, so recount them or use fill"
@@ -187,7 +190,7 @@ fn read_strip(edit input: Reader, names: Names, name: Str, start: Size) -> Strip
     }
   }
 
-  Strip { name, threads, weft, lifts, longest_span }
+  Strip { name, threads, weft, lifts, longest_span: settings.longest_span }
 }
 
 fn read_yarns(edit input: Reader, names: Names) -> List<YarnId> {
@@ -210,52 +213,60 @@ fn read_lifts(edit input: Reader, names: Names) -> List<Lift> {
 fn read_cloth(edit input: Reader, names: Names, yarns: [Yarn], start: Size) -> Cloth {
   proved require expressions.is_consistent(names)
 
-  var pieces = List<Piece>(), length = Length.passes(1), threads_per_cm = 1, passes_per_cm = 1
-  var take_up = default_take_up, loom_waste = default_loom_waste, seen = Set<Text>()
-  var order = Order { copies: 1, longest_warp: none }, mill_turn: Count? = none
-  input.need("\{")
-  while read_key(edit input, edit seen, ClothKey.all, key => key.name) is some(key) {
+  var settings = ClothSettings {}
+  var lines = block.open(edit input, "the cloth", start, ClothKey.all)
+  while lines.next_key(edit input) is some(key) {
     match key {
-      :strips => pieces = read_pieces(edit input, names)
-      :length => length = read_length(edit input)
-      :threads_per_cm => threads_per_cm = input.number("a number of threads", 1, max_count)
-      :passes_per_cm => passes_per_cm = input.number("a number of passes", 1, max_count)
-      :take_up => {
-        take_up = input.number("a percentage", 0, 100)
-        input.need("%")
-      }
-      :loom_waste => loom_waste = read_centimeters(edit input, 0)
-      :copies => order.copies = input.number("a number of copies", 1, max_count)
-      :longest_warp => order.longest_warp = read_centimeters(edit input, 0)
-      :mill_turn => mill_turn = read_centimeters(edit input, 1)
+      :strips => settings.strips = read_pieces(edit input, names)
+      :length => settings.length = read_length(edit input)
+      :threads_per_cm => settings.threads_per_cm = input.number("a number of threads", 1, max_count)
+      :passes_per_cm => settings.passes_per_cm = input.number("a number of passes", 1, max_count)
+      :take_up => settings.take_up = read_percentage(edit input)
+      :loom_waste => settings.loom_waste = read_centimeters(edit input, 0)
+      :copies => settings.copies = input.number("a number of copies", 1, max_count)
+      :longest_warp => settings.longest_warp = read_centimeters(edit input, 0)
+      :mill_turn => settings.mill_turn = read_centimeters(edit input, 1)
     }
 
     input.end_line()
   }
 
-  for key in ["strips", "length", "threads_per_cm", "passes_per_cm"] {
-    if not seen.has(key) { fail input.error_at(start, "the cloth has no {key}") }
-  }
-
+  order = settings.order()
+  pieces = lines.required(input, :strips, take settings.strips)
+  length = lines.required(input, :length, settings.length)
+  threads_per_cm = lines.required(input, :threads_per_cm, settings.threads_per_cm)
+  passes_per_cm = lines.required(input, :passes_per_cm, settings.passes_per_cm)
   passes = match length {
     :cm(cm) => expressions.checked_size(input, start, cm * passes_per_cm, "passes")
     :passes(count) => count
   }
 
-  var cloth = Cloth(yarns, pieces, passes, threads_per_cm, passes_per_cm, take_up, loom_waste)
+  cloth = Cloth(
+    yarns: yarns,
+    pieces: pieces,
+    length: passes,
+    threads_per_cm: threads_per_cm,
+    passes_per_cm: passes_per_cm,
+    take_up: settings.take_up,
+    loom_waste: settings.loom_waste,
+    order: order,
+    mill_turn: settings.mill_turn,
+  )
   _ = expressions.checked_size(input, start, cloth.width(), "threads")
-  if seen.has("copies") or seen.has("longest_warp") { cloth.order = order }
-  cloth.mill_turn = mill_turn
-  if not warps.piece_fits(cloth) {
-    needed = Int(warps.cm_for(cloth, 1)).with_commas()
-    how = if mill_turn is none { "" } else { " in whole turns of the mill" }
-    fail input.error_at(
-      start,
-      "longest_warp is too short: one piece and its loom waste take {needed} cm{how}",
-    )
-  }
-
+  if not warps.piece_fits(cloth) { fail input.error_at(start, too_short_message(cloth)) }
   cloth
+}
+
+// Either of its two settings makes an order.
+fn ClothSettings.order(self) -> Order? {
+  if @copies is none and @longest_warp is none { return none }
+  Order { copies: @copies else 1, longest_warp: @longest_warp }
+}
+
+fn too_short_message(cloth: Cloth) -> Text {
+  needed = Int(warps.cm_for(cloth, 1)).with_commas()
+  how = if cloth.mill_turn is none { "" } else { " in whole turns of the mill" }
+  "longest_warp is too short: one piece and its loom waste take {needed} cm{how}"
 }
 
 fn read_pieces(edit input: Reader, names: Names) -> List<Piece> {
@@ -267,6 +278,12 @@ fn read_pieces(edit input: Reader, names: Names) -> List<Piece> {
   } else {
     none
   })
+}
+
+fn read_percentage(edit input: Reader) -> Percent {
+  percent = input.number("a percentage", 0, 100)
+  input.need("%")
+  percent
 }
 
 fn read_length(edit input: Reader) -> Length {

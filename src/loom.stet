@@ -66,6 +66,7 @@ pub spec fn has_unique_names(pieces: [Piece]) -> Bool {
   }
 }
 
+// Most of these are plain numbers that could be swapped, so pass them by label.
 pub fn Cloth.new(
   take yarns: List<Yarn>,
   take pieces: List<Piece>,
@@ -74,10 +75,22 @@ pub fn Cloth.new(
   passes_per_cm: Count,
   take_up: Percent,
   loom_waste: Centimeters,
+  order: Order?,
+  mill_turn: Count?,
 ) -> Cloth {
   proved require has_unique_names(pieces)
 
-  Cloth { yarns, pieces, length, threads_per_cm, passes_per_cm, take_up, loom_waste }
+  Cloth {
+    yarns,
+    pieces,
+    length,
+    threads_per_cm,
+    passes_per_cm,
+    take_up,
+    loom_waste,
+    order,
+    mill_turn,
+  }
 }
 
 // The frames from `first` to `last`, which may run up or down.
