@@ -264,7 +264,7 @@ fn ClothSettings.order(self) -> Order? {
 }
 
 fn too_short_message(cloth: Cloth) -> Text {
-  needed = Int(warps.cm_for(cloth, 1)).with_commas()
+  needed = Int(warps.one_warp_cm(cloth, 1)).with_commas()
   how = if cloth.mill_turn is none { "" } else { " in whole turns of the mill" }
   "longest_warp is too short: one piece and its loom waste take {needed} cm{how}"
 }

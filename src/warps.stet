@@ -1,6 +1,10 @@
 // Plans the warps for an order. A strip's pieces, from all the copies, are woven end to end on the
 // fewest warps that fit, and each warp pays one loom waste. On a mill, each is then rounded up to
 // whole turns, and it's that length which has to fit.
+//
+// Every length is that of one thread, in cm, and its name says whether it measures one warp or all
+// of a strip's warps. For claims, `least` is what the pieces and the loom waste take, and `wound`
+// is that in whole turns. The code works out the wound lengths in `one_warp_cm` and `all_warps_cm`.
 import ./loom { Cloth, Offset, Strip }
 import ./sharing { Batch, Lot, carried, marked, pieces_in }
 
@@ -15,12 +19,12 @@ spec fn pieces_at(cloth: Cloth, strip: Frozen<Strip>, offset: Offset) -> Int {
 }
 
 // The length of a warp that carries this many pieces.
-pub spec fn length_for(cloth: Cloth, pieces: Int) -> Int {
-  least_for(cloth, pieces).ceil_div(cloth.turn_cm()) * cloth.turn_cm()
+pub spec fn one_warp_wound(cloth: Cloth, pieces: Int) -> Int {
+  one_warp_least(cloth, pieces).ceil_div(cloth.turn_cm()) * cloth.turn_cm()
 }
 
 // The part of it that the pieces and the loom waste take.
-pub spec fn least_for(cloth: Cloth, pieces: Int) -> Int {
+pub spec fn one_warp_least(cloth: Cloth, pieces: Int) -> Int {
   pieces * piece_length(cloth) + cloth.loom_waste
 }
 
@@ -30,11 +34,11 @@ pub spec fn piece_length(cloth: Cloth) -> Int {
 
 // The length of all of a strip's warps together. The pieces that don't share out evenly go one each
 // on the longer warps.
-pub spec fn wound_cm(cloth: Cloth, strip: Frozen<Strip>) -> Int {
+pub spec fn all_warps_wound(cloth: Cloth, strip: Frozen<Strip>) -> Int {
   warps = max(1, warps_of(cloth, strip))
   fewest = pieces_of(cloth, strip) / warps
   longer = pieces_of(cloth, strip) % warps
-  longer * length_for(cloth, fewest + 1) + (warps - longer) * length_for(cloth, fewest)
+  longer * one_warp_wound(cloth, fewest + 1) + (warps - longer) * one_warp_wound(cloth, fewest)
 }
 
 pub spec fn warps_of(cloth: Cloth, strip: Frozen<Strip>) -> Int {
@@ -55,10 +59,10 @@ spec fn most_pieces(cloth: Cloth, longest: Int) -> Int {
 pub fn piece_fits(cloth: Cloth) -> Bool {
   claim result
     == (cloth.longest_warp() is none
-      or cloth.longest_warp() is some(longest) and length_for(cloth, 1) <= longest)
+      or cloth.longest_warp() is some(longest) and one_warp_wound(cloth, 1) <= longest)
 
   longest = cloth.longest_warp() else return true
-  cm_for(cloth, 1) <= longest
+  one_warp_cm(cloth, 1) <= longest
 }
 
 // The warps to wind for a strip, in the order that they're numbered.
@@ -71,11 +75,11 @@ pub fn plan(cloth: Cloth, strip: Frozen<Strip>) -> List<Batch> {
 
   // None is too long.
   claim if cloth.longest_warp() is some(longest) {
-    every batch in result { length_for(cloth, pieces_in(batch.lots)) <= longest }
+    every batch in result { one_warp_wound(cloth, pieces_in(batch.lots)) <= longest }
   } by {
     prove every batch in result {
       if cloth.longest_warp() is some(longest) {
-        length_for(cloth, pieces_in(batch.lots)) <= longest
+        one_warp_wound(cloth, pieces_in(batch.lots)) <= longest
       }
     } by {
       share_fits(cloth, pieces_of(cloth, strip), pieces_in(batch.lots))
@@ -87,13 +91,13 @@ pub fn plan(cloth: Cloth, strip: Frozen<Strip>) -> List<Batch> {
   claim fewer == 0
       or fewer > 0
         and cloth.longest_warp() is some(longest)
-        and length_for(cloth, pieces_of(cloth, strip).ceil_div(fewer)) > longest by {
+        and one_warp_wound(cloth, pieces_of(cloth, strip).ceil_div(fewer)) > longest by {
     fewer_would_not_fit(cloth, pieces_of(cloth, strip), fewer)
   }
 
   // Together they're the length that the yarn is bought for.
-  claim result.sum(batch => batch.warps * length_for(cloth, pieces_in(batch.lots)))
-      == wound_cm(cloth, strip) by {
+  claim result.sum(batch => batch.warps * one_warp_wound(cloth, pieces_in(batch.lots)))
+      == all_warps_wound(cloth, strip) by {
     two_lengths_add_up(cloth, result, pieces_of(cloth, strip) / warps_of(cloth, strip))
   }
 
@@ -101,11 +105,11 @@ pub fn plan(cloth: Cloth, strip: Frozen<Strip>) -> List<Batch> {
 }
 
 // How long all of a strip's warps are together.
-pub data Total { strip: Frozen<Strip>, cm: i128 }
+pub data Total { strip: Frozen<Strip>, all_warps_cm: i128 }
 
 pub spec fn are_totals_of(cloth: Cloth, all: [Total]) -> Bool {
   all.size == cloth.strips().size and every at, strip in cloth.strips() {
-    all[at].strip == strip and all[at].cm == wound_cm(cloth, strip)
+    all[at].strip == strip and all[at].all_warps_cm == all_warps_wound(cloth, strip)
   }
 }
 
@@ -113,18 +117,19 @@ pub fn totals(cloth: Cloth) -> List<Total> {
   require piece_fits(cloth)
   claim are_totals_of(cloth, result)
 
-  cloth.strips().map(strip => Total { strip, cm: total_cm(cloth, strip) })
+  cloth.strips().map(strip => Total { strip, all_warps_cm: all_warps_cm(cloth, strip) })
 }
 
-fn total_cm(cloth: Cloth, strip: Frozen<Strip>) -> i128 {
+fn all_warps_cm(cloth: Cloth, strip: Frozen<Strip>) -> i128 {
   require piece_fits(cloth)
   proved require cloth.pieces.any(piece => piece.strip == strip)
-  claim result == wound_cm(cloth, strip)
+  claim result == all_warps_wound(cloth, strip)
 
   pieces = count_pieces(cloth, strip)
   warps = count(cloth, pieces)
   longer = pieces % warps
-  longer * cm_for(cloth, pieces / warps + 1) + (warps - longer) * cm_for(cloth, pieces / warps)
+  longer * one_warp_cm(cloth, pieces / warps + 1)
+    + (warps - longer) * one_warp_cm(cloth, pieces / warps)
 }
 
 fn count_pieces(cloth: Cloth, strip: Frozen<Strip>) -> Int {
@@ -147,11 +152,11 @@ fn count(cloth: Cloth, pieces: Int) -> Int {
 // How long each thread of one of these warps has to be wound.
 pub fn length_cm(cloth: Cloth, batch: Batch) -> i128 {
   spec pieces = pieces_in(batch.lots)
-  claim result == length_for(cloth, pieces)
+  claim result == one_warp_wound(cloth, pieces)
 
   // On a mill, it's the fewest whole turns that hold its pieces and the loom's waste.
   claim if cloth.mill_turn is some(turn) {
-    result % turn == 0 and result - turn < least_for(cloth, pieces) <= result
+    result % turn == 0 and result - turn < one_warp_least(cloth, pieces) <= result
   }
 
   // After the loom's waste, it's enough for all its pieces. What's to spare is under a centimeter
@@ -165,14 +170,14 @@ pub fn length_cm(cloth: Cloth, batch: Batch) -> i128 {
     prove pieces == 0 or pieces * (piece_length(cloth) - 1) * cloth.passes_per_cm * 100 < needed
   }
 
-  cm_for(cloth, batch.lots.sum(lot => lot.pieces))
+  one_warp_cm(cloth, batch.lots.sum(lot => lot.pieces))
 }
 
 // How many turns of the mill that is, if there's a mill.
 pub fn turns(cloth: Cloth, batch: Batch) -> i128? {
   claim (result is none) == (cloth.mill_turn is none)
   claim if result is some(count) and cloth.mill_turn is some(turn) {
-    count * turn == length_for(cloth, pieces_in(batch.lots))
+    count * turn == one_warp_wound(cloth, pieces_in(batch.lots))
   }
 
   turn = try cloth.mill_turn
@@ -180,8 +185,8 @@ pub fn turns(cloth: Cloth, batch: Batch) -> i128? {
 }
 
 // The length of a warp for this many pieces.
-pub fn cm_for(cloth: Cloth, pieces: Int) -> i128 {
-  claim result == length_for(cloth, pieces)
+pub fn one_warp_cm(cloth: Cloth, pieces: Int) -> i128 {
+  claim result == one_warp_wound(cloth, pieces)
 
   least = i128(pieces) * cloth.piece_cm() + cloth.loom_waste
   turns = least.div_round(cloth.turn_cm(), :ceiling) else never
@@ -221,13 +226,13 @@ fn count_by_offset(cloth: Cloth, strip: Frozen<Strip>) -> Map<Offset, Int> {
 
 proof fn fits_just_if_room(cloth: Cloth, longest: Int, pieces: Int) {
   require longest >= 0, pieces > 0
-  claim (length_for(cloth, pieces) <= longest) == (pieces <= most_pieces(cloth, longest))
+  claim (one_warp_wound(cloth, pieces) <= longest) == (pieces <= most_pieces(cloth, longest))
 
   turn = cloth.turn_cm()
 
   // Rounding a warp up to whole turns comes to the same as rounding its limit down.
-  prove (length_for(cloth, pieces) <= longest)
-    == (least_for(cloth, pieces) <= longest / turn * turn)
+  prove (one_warp_wound(cloth, pieces) <= longest)
+    == (one_warp_least(cloth, pieces) <= longest / turn * turn)
 }
 
 // No warp that has an even share of the pieces is too long.
@@ -235,7 +240,7 @@ proof fn share_fits(cloth: Cloth, pieces: Int, share: Int) {
   require piece_fits(cloth),
     pieces > 0,
     0 < share <= pieces.ceil_div(max(1, warps_for(cloth, pieces)))
-  claim if cloth.longest_warp() is some(longest) { length_for(cloth, share) <= longest }
+  claim if cloth.longest_warp() is some(longest) { one_warp_wound(cloth, share) <= longest }
 
   if cloth.longest_warp() is some(longest) {
     // There's room for a piece, so there are enough warps that no share is over the room.
@@ -248,7 +253,7 @@ proof fn fewer_would_not_fit(cloth: Cloth, pieces: Int, fewer: Int) {
   claim fewer == 0
     or fewer > 0
       and cloth.longest_warp() is some(longest)
-      and length_for(cloth, pieces.ceil_div(fewer)) > longest
+      and one_warp_wound(cloth, pieces.ceil_div(fewer)) > longest
 
   if fewer > 0 and cloth.longest_warp() is some(longest) {
     fits_just_if_room(cloth, longest, pieces.ceil_div(fewer))
@@ -261,39 +266,39 @@ proof fn two_lengths_add_up(cloth: Cloth, batches: [Batch], fewest: Int) {
 
   spec warps = batches.sum(batch => batch.warps)
   spec longer = batches.sum(batch => batch.warps * pieces_in(batch.lots)) - warps * fewest
-  claim batches.sum(batch => batch.warps * length_for(cloth, pieces_in(batch.lots)))
-    == longer * length_for(cloth, fewest + 1) + (warps - longer) * length_for(cloth, fewest)
+  claim batches.sum(batch => batch.warps * one_warp_wound(cloth, pieces_in(batch.lots)))
+    == longer * one_warp_wound(cloth, fewest + 1) + (warps - longer) * one_warp_wound(cloth, fewest)
 
-  step = length_for(cloth, fewest + 1) - length_for(cloth, fewest)
+  step = one_warp_wound(cloth, fewest + 1) - one_warp_wound(cloth, fewest)
   sum_in_parts(
     batches,
-    batch => batch.warps * length_for(cloth, pieces_in(batch.lots)),
+    batch => batch.warps * one_warp_wound(cloth, pieces_in(batch.lots)),
     batch => batch.warps * pieces_in(batch.lots),
     step,
     batch => batch.warps,
-    length_for(cloth, fewest) - fewest * step,
+    one_warp_wound(cloth, fewest) - fewest * step,
   )
 }
 
 // The length that a strip's pieces and the loom waste take, on all its warps.
-pub spec fn least_cm(cloth: Cloth, strip: Frozen<Strip>) -> Int {
+pub spec fn all_warps_least(cloth: Cloth, strip: Frozen<Strip>) -> Int {
   pieces_of(cloth, strip) * piece_length(cloth) + warps_of(cloth, strip) * cloth.loom_waste
 }
 
 pub proof fn mill_adds_under_a_turn_to_each(cloth: Cloth, strip: Frozen<Strip>) {
   require cloth.pieces.any(piece => piece.strip == strip)
   claim 0
-    <= wound_cm(cloth, strip) - least_cm(cloth, strip)
+    <= all_warps_wound(cloth, strip) - all_warps_least(cloth, strip)
     <= warps_of(cloth, strip) * (cloth.turn_cm() - 1)
 
   warps = warps_of(cloth, strip)
   prove warps >= 1
   fewest = pieces_of(cloth, strip) / warps
   longer = pieces_of(cloth, strip) % warps
-  extra = length_for(cloth, fewest) - least_for(cloth, fewest)
-  longer_extra = length_for(cloth, fewest + 1) - least_for(cloth, fewest + 1)
+  extra = one_warp_wound(cloth, fewest) - one_warp_least(cloth, fewest)
+  longer_extra = one_warp_wound(cloth, fewest + 1) - one_warp_least(cloth, fewest + 1)
   prove 0 <= extra < cloth.turn_cm() and 0 <= longer_extra < cloth.turn_cm()
-  prove wound_cm(cloth, strip) - least_cm(cloth, strip)
+  prove all_warps_wound(cloth, strip) - all_warps_least(cloth, strip)
     == longer * longer_extra + (warps - longer) * extra
 }
 

@@ -95,7 +95,7 @@ test "a strip's total is that of the warps in its plan" {
   for copies in 1..=12 {
     for longest_warp in 34.round_up(turn)..=70 {
       cloth = on_mill(turn, order_of(copies, longest_warp))
-      expect totals(cloth).sum(total => Int(total.cm))
+      expect totals(cloth).sum(total => Int(total.all_warps_cm))
         == warp_lengths(cloth).sum(((count, length)) => count * length)
     }
   }

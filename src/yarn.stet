@@ -1,6 +1,6 @@
 // Works out how much yarn an order takes.
 import ./loom { Cloth, Count, Piece, Strip, YarnId }
-import ./warps { least_cm, warps_of, wound_cm }
+import ./warps { all_warps_least, warps_of, all_warps_wound }
 
 // What an order takes of one yarn. `threads` and `passes` are counted over all its pieces.
 pub data Need { threads: i128, passes: i128, warp_cm: i128, weft_cm: i128 }
@@ -31,7 +31,7 @@ pub fn need(cloth: Cloth, yarn: YarnId, totals: [warps.Total]) -> Need {
 
   // The warp to buy is just what the weavers are told to wind.
   claim result.warp_cm
-    == cloth.strips().sum(strip => threads_of(strip, yarn) * wound_cm(cloth, strip))
+    == cloth.strips().sum(strip => threads_of(strip, yarn) * all_warps_wound(cloth, strip))
 
   var threads = 0, passes = 0, crossed = 0
   for piece in cloth.pieces {
@@ -73,10 +73,11 @@ spec fn wound_threads(cloth: Cloth, yarn: YarnId) -> Int {
 // Each of a strip's threads is wound once for each of its warps.
 fn warp_cm(cloth: Cloth, yarn: YarnId, totals: [warps.Total]) -> i128 {
   proved require warps.are_totals_of(cloth, totals)
-  claim result == cloth.strips().sum(strip => threads_of(strip, yarn) * wound_cm(cloth, strip))
+  claim result
+    == cloth.strips().sum(strip => threads_of(strip, yarn) * all_warps_wound(cloth, strip))
 
   var cm: i128 = 0
-  for total in totals { cm += count_threads(total.strip, yarn) * total.cm }
+  for total in totals { cm += count_threads(total.strip, yarn) * total.all_warps_cm }
 
   cm
 }
@@ -118,7 +119,7 @@ proof fn threads_add_up(pieces: [Piece], strips: [Frozen<Strip>], yarn: YarnId) 
 proof fn warp_is_just_enough(cloth: Cloth, yarn: YarnId, threads: Int) {
   require threads == cloth.copies() * cloth.pieces.sum(piece => threads_of(piece.strip, yarn))
 
-  spec woven = cloth.strips().sum(strip => threads_of(strip, yarn) * wound_cm(cloth, strip))
+  spec woven = cloth.strips().sum(strip => threads_of(strip, yarn) * all_warps_wound(cloth, strip))
     - waste_of(cloth, yarn)
   spec to_spare = threads + wound_threads(cloth, yarn) * (cloth.turn_cm() - 1)
   spec needed = threads * cloth.length * (100 + cloth.take_up)
@@ -145,13 +146,13 @@ proof fn warps_add_up(cloth: Cloth, strips: [Frozen<Strip>], yarn: YarnId) {
   spec least = cloth.copies() * cloth.pieces.sum(piece => threads_of(piece.strip, yarn)) * piece_cm
     + wound * cloth.loom_waste
   claim least
-    <= strips.sum(strip => threads_of(strip, yarn) * wound_cm(cloth, strip))
+    <= strips.sum(strip => threads_of(strip, yarn) * all_warps_wound(cloth, strip))
     <= least + wound * (cloth.turn_cm() - 1)
 
   threads_add_up(cloth.pieces, strips, yarn)
   warps.sum_in_parts(
     strips,
-    strip => threads_of(strip, yarn) * least_cm(cloth, strip),
+    strip => threads_of(strip, yarn) * all_warps_least(cloth, strip),
     strip => threads_of(strip, yarn) * cloth.pieces.count(piece => piece.strip == strip),
     cloth.copies() * piece_cm,
     strip => threads_of(strip, yarn) * warps_of(cloth, strip),
@@ -163,8 +164,8 @@ proof fn warps_add_up(cloth: Cloth, strips: [Frozen<Strip>], yarn: YarnId) {
 proof fn extras_add_up(cloth: Cloth, strips: [Frozen<Strip>], yarn: YarnId) {
   require every strip in strips { cloth.pieces.any(piece => piece.strip == strip) }
 
-  spec extra = strips.sum(strip => threads_of(strip, yarn) * wound_cm(cloth, strip))
-    - strips.sum(strip => threads_of(strip, yarn) * least_cm(cloth, strip))
+  spec extra = strips.sum(strip => threads_of(strip, yarn) * all_warps_wound(cloth, strip))
+    - strips.sum(strip => threads_of(strip, yarn) * all_warps_least(cloth, strip))
   spec wound = strips.sum(strip => threads_of(strip, yarn) * warps_of(cloth, strip))
   claim 0 <= extra <= wound * (cloth.turn_cm() - 1)
 
