@@ -3,7 +3,7 @@
 import unicode
 import ./folding
 import ./loom { Cloth, Count, Frame, Pass, Piece, Strip, YarnId }
-import ./warps
+import ./warps { Winding }
 import ./wording
 
 // These keep the rows of a table, and their lines, short enough to follow.
@@ -37,10 +37,11 @@ fn strip_section(cloth: Cloth, strip: Frozen<Strip>, close_up: Str) -> Text {
   width = wording.centimeters(strip.threads.size, cloth.threads_per_cm)
   colors = strip.threads.map(thread => thread.yarn)
   frames = strip.threads.map(thread => thread.frame)
+  winding_lines = warps.windings(cloth, strip).map(winding => winding_line(cloth, strip, winding))
   var section = """
     STRIP {strip.name}
       Its close-up is {close_up}.
-    {winding_lines(cloth, strip).join("\n")}
+    {winding_lines.join("\n")}
       Set them at {cloth.threads_per_cm} to the cm, which makes the strip {width} wide.
       Beat {wording.passes(cloth.passes_per_cm)} to the cm.
 
@@ -55,25 +56,17 @@ fn strip_section(cloth: Cloth, strip: Frozen<Strip>, close_up: Str) -> Text {
 }
 
 // Without an order, a strip has just one warp, which needs no number.
-fn winding_lines(cloth: Cloth, strip: Frozen<Strip>) -> List<Text> {
-  proved require cloth.pieces.any(piece => piece.strip == strip)
-
-  var lines = List<Text>(), earlier = 0
-  for batch in warps.plan(cloth, strip) {
-    length = wording.meters(warps.length_cm(cloth, batch))
-    turns = wording.turns(warps.turns(cloth, batch))
-    threads = "{wording.threads(strip.threads.size)}, each {length} long{turns}"
-    if cloth.order is none {
-      lines.push("  Wind {threads}, for {wording.pieces(batch.lots.sum(lot => lot.pieces))}.")
-    } else {
-      which = (if batch.warps > 1 { "each of " } else { "" }) + wording.warps(earlier, batch.warps)
-      lines.push("  For {which}, wind {threads}, and weave {wording.load(strip, batch.lots)}.")
-    }
-
-    earlier += batch.warps
+fn winding_line(cloth: Cloth, strip: Strip, winding: Winding) -> Text {
+  lots = winding.batch.lots
+  length = "{wording.meters(winding.one_warp_cm)} long{wording.turns(winding.turns)}"
+  threads = "{wording.threads(strip.threads.size)}, each {length}"
+  if cloth.order is none {
+    return "  Wind {threads}, for {wording.pieces(lots.sum(lot => lot.pieces))}."
   }
 
-  lines
+  numbers = wording.warps(winding.first_number, winding.batch.warps)
+  which = if winding.batch.warps > 1 { "each of {numbers}" } else { numbers }
+  "  For {which}, wind {threads}, and weave {wording.load(strip, lots)}."
 }
 
 fn piece_section(cloth: Cloth, piece: Piece, count: Int) -> Text {

@@ -52,14 +52,11 @@ fn order_section(cloth: Cloth) -> Text {
   pieces = wording.pieces(cloth.copies() * cloth.pieces.size)
   var section = "ORDER\n  {wording.cloths(cloth.copies())}, {pieces}\n"
   for strip in cloth.strips() {
-    var earlier = 0
-    for batch in warps.plan(cloth, strip) {
-      numbers = wording.warps(earlier, batch.warps)
-      length = wording.meters(warps.length_cm(cloth, batch))
-      turns = wording.turns(warps.turns(cloth, batch))
-      load = wording.load(strip, batch.lots)
-      section.add("  {strip.name} {numbers}: {length}{turns}, for {load}\n")
-      earlier += batch.warps
+    for winding in warps.windings(cloth, strip) {
+      numbers = wording.warps(winding.first_number, winding.batch.warps)
+      length = wording.meters(winding.one_warp_cm) + wording.turns(winding.turns)
+      load = wording.load(strip, winding.batch.lots)
+      section.add("  {strip.name} {numbers}: {length}, for {load}\n")
     }
   }
 

@@ -65,8 +65,63 @@ pub fn piece_fits(cloth: Cloth) -> Bool {
   one_warp_cm(cloth, 1) <= longest
 }
 
-// The warps to wind for a strip, in the order that they're numbered.
-pub fn plan(cloth: Cloth, strip: Frozen<Strip>) -> List<Batch> {
+// A batch of warps as the weavers are told of it. A strip's warps are numbered from 1, and
+// `turns` is none if there's no mill.
+pub data Winding { batch: Batch, first_number: Int, one_warp_cm: i128, turns: i128? }
+
+// The warps to wind for a strip. ORDER and the instructions both list these.
+pub fn windings(cloth: Cloth, strip: Frozen<Strip>) -> List<Winding> {
+  require piece_fits(cloth)
+  proved require cloth.pieces.any(piece => piece.strip == strip)
+
+  spec batches = plan(cloth, strip)
+  claim result.size == batches.size and every at, batch in batches {
+    result[at] == wind(cloth, batch, 1 + batches[..at].sum(earlier => earlier.warps))
+  }
+
+  var all = List<Winding>(), next_number = 1
+  for batch in plan(cloth, strip) {
+    all.push(wind(cloth, batch, next_number))
+    next_number += batch.warps
+  }
+
+  all
+}
+
+fn wind(cloth: Cloth, batch: Batch, first_number: Int) -> Winding {
+  spec pieces = pieces_in(batch.lots)
+  claim result.batch == batch and result.first_number == first_number
+  claim result.one_warp_cm == one_warp_wound(cloth, pieces)
+
+  // On a mill, it's the fewest whole turns that hold its pieces and the loom's waste.
+  claim if cloth.mill_turn is some(turn) {
+    result.one_warp_cm % turn == 0
+      and result.one_warp_cm - turn < one_warp_least(cloth, pieces) <= result.one_warp_cm
+  }
+
+  claim (result.turns is none) == (cloth.mill_turn is none)
+  claim if result.turns is some(count) and cloth.mill_turn is some(turn) {
+    count * turn == one_warp_wound(cloth, pieces)
+  }
+
+  // After the loom's waste, it's enough for all its pieces. What's to spare is under a centimeter
+  // for each, and on a mill, part of a turn.
+  spec needed = pieces * cloth.length * (100 + cloth.take_up)
+  spec to_spare = pieces + cloth.turn_cm() - 1
+  claim (result.one_warp_cm - cloth.loom_waste) * cloth.passes_per_cm * 100 >= needed
+  claim pieces == 0
+      or (result.one_warp_cm - cloth.loom_waste - to_spare) * cloth.passes_per_cm * 100
+        < needed by {
+    prove result.one_warp_cm - cloth.loom_waste - to_spare <= pieces * (piece_length(cloth) - 1)
+    prove pieces == 0 or pieces * (piece_length(cloth) - 1) * cloth.passes_per_cm * 100 < needed
+  }
+
+  cm = one_warp_cm(cloth, batch.lots.sum(lot => lot.pieces))
+  Winding { batch, first_number, one_warp_cm: cm, turns: cloth.mill_turn.map(turn => cm / turn) }
+}
+
+// How a strip's pieces are shared among its warps, in the order that those are numbered.
+fn plan(cloth: Cloth, strip: Frozen<Strip>) -> List<Batch> {
   require piece_fits(cloth)
   proved require cloth.pieces.any(piece => piece.strip == strip)
 
@@ -147,41 +202,6 @@ fn count(cloth: Cloth, pieces: Int) -> Int {
   longest = cloth.longest_warp() else return 1
   in_whole_turns = longest - longest % cloth.turn_cm()
   pieces.ceil_div((in_whole_turns - cloth.loom_waste) / cloth.piece_cm())
-}
-
-// How long each thread of one of these warps has to be wound.
-pub fn length_cm(cloth: Cloth, batch: Batch) -> i128 {
-  spec pieces = pieces_in(batch.lots)
-  claim result == one_warp_wound(cloth, pieces)
-
-  // On a mill, it's the fewest whole turns that hold its pieces and the loom's waste.
-  claim if cloth.mill_turn is some(turn) {
-    result % turn == 0 and result - turn < one_warp_least(cloth, pieces) <= result
-  }
-
-  // After the loom's waste, it's enough for all its pieces. What's to spare is under a centimeter
-  // for each, and on a mill, part of a turn.
-  spec needed = pieces * cloth.length * (100 + cloth.take_up)
-  spec to_spare = pieces + cloth.turn_cm() - 1
-  claim (result - cloth.loom_waste) * cloth.passes_per_cm * 100 >= needed
-  claim pieces == 0
-      or (result - cloth.loom_waste - to_spare) * cloth.passes_per_cm * 100 < needed by {
-    prove result - cloth.loom_waste - to_spare <= pieces * (piece_length(cloth) - 1)
-    prove pieces == 0 or pieces * (piece_length(cloth) - 1) * cloth.passes_per_cm * 100 < needed
-  }
-
-  one_warp_cm(cloth, batch.lots.sum(lot => lot.pieces))
-}
-
-// How many turns of the mill that is, if there's a mill.
-pub fn turns(cloth: Cloth, batch: Batch) -> i128? {
-  claim (result is none) == (cloth.mill_turn is none)
-  claim if result is some(count) and cloth.mill_turn is some(turn) {
-    count * turn == one_warp_wound(cloth, pieces_in(batch.lots))
-  }
-
-  turn = try cloth.mill_turn
-  length_cm(cloth, batch) / turn
 }
 
 // The length of a warp for this many pieces.

@@ -42,8 +42,8 @@ pub fn on_mill(turn: loom.Count, take cloth: Cloth) -> Cloth {
 
 // How many warps each batch has, and their length, strip by strip.
 fn warp_lengths(cloth: Cloth) -> List<(Int, Int)> {
-  batches = cloth.strips().flat_map(strip => plan(cloth, strip))
-  batches.map(batch => (batch.warps, Int(length_cm(cloth, batch))))
+  all = cloth.strips().flat_map(strip => windings(cloth, strip))
+  all.map(winding => (winding.batch.warps, Int(winding.one_warp_cm)))
 }
 
 test "a warp is wound for all its pieces, with one loom waste" {

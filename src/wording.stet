@@ -35,10 +35,10 @@ pub fn load(strip: Strip, lots: [Lot]) -> Text {
   lots.map(lot => "{figure(lot.pieces)} {mark(strip, lot.offset)}").join(" + ")
 }
 
-// The warps that come after `earlier` others, such as warp 7 or warps 7-12.
-pub fn warps(earlier: Int, count: Int) -> Text {
-  last = printable(earlier + count)
-  if count == 1 { "warp {last}" } else { "warps {earlier + 1}-{last}" }
+// The numbers of `count` warps from the `first`, such as warp 7 or warps 7-12.
+pub fn warps(first: Int, count: Int) -> Text {
+  last = printable(first + count - 1)
+  if count == 1 { "warp {last}" } else { "warps {first}-{last}" }
 }
 
 // What follows a warp's length, which is nothing if there's no mill.
