@@ -38,7 +38,7 @@ pub fn draw(strip: Frozen<Strip>, yarns: [Yarn]) -> List<u8> {
 fn loose_positions(strip: Strip) -> Map<Place, List<Bool>> {
   var loose = Map<Place, List<Bool>>()
   for warning in warnings.find(strip) {
-    size = if warning.place is :warp(_) { strip.lifts.size } else { strip.threads.size }
+    size = warning.place.line_size(strip)
     var line = List.filled(size, false)
     for span in warning.spans {
       for at in span.start..span.start + span.length { line[at % size] = true }

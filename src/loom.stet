@@ -226,6 +226,12 @@ pub fn Cloth.strips(self) -> List<Frozen<Strip>> {
   strips
 }
 
+// A piece for each offset that this strip has in the cloth, in the order that they first appear.
+pub fn Cloth.marks(self, strip: Frozen<Strip>) -> List<Piece> {
+  offsets = @pieces.filter(piece => piece.strip.name == strip.name).map(piece => piece.offset)
+  Set.of(offsets).keys().map(offset => Piece { strip, offset })
+}
+
 // The yarn that shows at each crossing of one row of the cloth, from the left.
 pub fn Cloth.row(self, row: Size) -> List<YarnId> {
   claim result.size == width_of(@pieces)

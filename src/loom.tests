@@ -40,6 +40,10 @@ test "an offset moves the weft and the lifts together, either way" {
   expect cloth_with([0, 2, -1]).row(0) == [0, 0, 1, 1, 2, 2, 0, 0, 0, 2, 2, 0]
 }
 
+test "a strip's marks are listed once each, in the cloth's order" {
+  expect cloth_with([4, 0, 4, -1, 0]).marks(twill()).map(mark => mark.offset) == [4, 0, -1]
+}
+
 test "a run of frames has both its ends, whichever way it goes" {
   expect frame_run(9, 11) == [9, 10, 11] and frame_run(11, 9) == [11, 10, 9]
   expect frame_run(max_count, max_count) == [max_count]

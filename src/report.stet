@@ -3,7 +3,7 @@ import unicode
 import ./buying { Purchase, Supplies }
 import ./loom { Cloth, Piece, Strip, YarnId }
 import ./spans { Span }
-import ./warnings { Warning }
+import ./warnings { Place }
 import ./warps
 import ./wording
 import ./yarn
@@ -135,53 +135,61 @@ pub fn drift_notes(cloth: Cloth) -> List<Text> {
 }
 
 fn span_section(cloth: Cloth) -> Text {
-  var section = "LOOSE SPANS\n"
-  for strip in cloth.strips() {
-    found = warnings.find(strip)
-    if found.is_empty() {
-      section.add("  {strip.name}: none longer than {strip.longest_span}\n")
-    }
+  "LOOSE SPANS\n" + cloth.strips().map(strip => strip_spans(cloth, strip)).join("")
+}
 
-    offsets = warps.lots(cloth, strip).map(lot => lot.offset).filter(offset => offset != 0)
-    for warning in found {
-      for _, alike in warning.spans.group_by(span => (span.length, span.is_lifted)) {
-        section.add("  warning: {strip.name}: {describe(strip, warning.place, alike)}\n")
-        if warning.place is :warp(_) and alike[0].length < strip.lifts.size {
-          for offset in offsets {
-            passes = ranges(warnings.in_piece(Piece { strip, offset }, alike))
-            section.add("    in {wording.mark(strip, offset)}: {passes}\n")
-          }
-        }
-      }
+fn strip_spans(cloth: Cloth, strip: Frozen<Strip>) -> Text {
+  found = warnings.find(strip)
+  if found.is_empty() {
+    return "  {strip.name}: none longer than {strip.longest_span}\n"
+  }
+
+  offset_marks = cloth.marks(strip).filter(mark => mark.offset != 0)
+  var lines = ""
+  for warning in found {
+    for _, alike in warning.spans.group_by(span => (span.length, span.is_lifted)) {
+      lines.add(describe(strip, offset_marks, warning.place, alike))
     }
   }
 
-  section
+  lines
 }
 
-// Describes spans that have the same length and lie on the same side.
-fn describe(strip: Strip, place: warnings.Place, alike: [Span]) -> Text {
+// Warns of spans that have the same length and lie on the same side. If it lists a warp's passes,
+// each of `offset_marks` gets a line under it.
+fn describe(strip: Strip, offset_marks: [Piece], place: Place, alike: [Span]) -> Text {
   proved require every span in alike {
     span.length == alike[0].length and place.side(span) == place.side(alike[0])
   }
 
+  subject = "  warning: {strip.name}: {thread_at(place)}"
   length = alike[0].length
   side = place.side(alike[0]).name
+  if place.is_never_bound(strip, alike[0]) {
+    return "{subject} is never bound, and lies on the {side}\n"
+  }
+
   match place {
-    :warp(frame) => {
-      subject = "the warp on frame {frame}"
+    :warp(_) => {
       repeat = strip.lifts.size
-      if length == repeat { return "{subject} is never bound, and lies on the {side}" }
       crosses_join = alike.any(span => span.start + span.length > repeat)
       join = if crosses_join { ", across the join after pass {repeat}" } else { "" }
-      "{subject} is loose on the {side} for {length} passes: {ranges(alike)}{join}"
+      "{subject} is loose on the {side} for {length} passes: {ranges(alike)}{join}\n"
+        + offset_marks.map(mark => mark_line(mark, alike)).join("")
     }
-    :weft(lift) => {
-      subject = "the weft of lift {wording.lift(lift)}"
-      if length == strip.threads.size { return "{subject} is never bound, and lies on the {side}" }
-      "{subject} is loose on the {side} for {length} threads: {ranges(alike)}"
-    }
+    :weft(_) => "{subject} is loose on the {side} for {length} threads: {ranges(alike)}\n"
   }
+}
+
+fn thread_at(place: Place) -> Text {
+  match place {
+    :warp(frame) => "the warp on frame {frame}"
+    :weft(lift) => "the weft of lift {wording.lift(lift)}"
+  }
+}
+
+fn mark_line(mark: Piece, listed: [Span]) -> Text {
+  "    in {wording.mark(mark.strip, mark.offset)}: {ranges(warnings.in_piece(mark, listed))}\n"
 }
 
 fn ranges(listed: [Span]) -> Text {

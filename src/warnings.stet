@@ -18,6 +18,19 @@ pub fn Place.side(self, span: Span) -> Side {
   }
 }
 
+// How many crossings this place's line has: one for each lift, or one for each thread.
+pub fn Place.line_size(self, strip: Strip) -> Size {
+  match self {
+    :warp(_) => strip.lifts.size
+    :weft(_) => strip.threads.size
+  }
+}
+
+// Whether a span takes up its whole line, so that nothing binds its thread.
+pub fn Place.is_never_bound(self, strip: Strip, span: Span) -> Bool {
+  span.length == @line_size(strip)
+}
+
 pub fn loose_spans(strip: Strip, place: Place) -> List<Span> {
   match place {
     :warp(frame) => spans.around_repeat(warp_line(strip, frame), strip.longest_span)
