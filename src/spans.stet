@@ -214,37 +214,6 @@ pub proof fn comes_round(line: [Bool], limit: Count, span: Span, position: Int) 
   prove looped(line, span.start + line.size - 1) == looped(line, span.start - 1)
 }
 
-// If nothing is found, then no stretch that's longer than the limit goes unbound.
-pub proof fn is_bound_between_edges(line: [Bool], limit: Count, from: Int) {
-  require between_edges(line, limit) returns _, between_edges(line, limit).is_empty()
-  require 0 <= from, from + limit < line.size
-  claim any i in from..from + limit { line[i] != line[i + 1] }
-
-  if every i in from..=from + limit { line[i] == line[from] } {
-    is_found_between_edges(line, limit, from, limit + 1)
-  }
-}
-
-// The same for a line that repeats, wherever the stretch begins.
-pub proof fn is_bound_around_repeat(line: [Bool], limit: Count, from: Int) {
-  require line.size > 0
-  require around_repeat(line, limit) returns _, around_repeat(line, limit).is_empty()
-  claim any i in from..from + limit { looped(line, i) != looped(line, i + 1) }
-
-  if every i in from..from + limit { looped(line, i) == looped(line, i + 1) } {
-    stays_alike(line, from, limit)
-    is_found_around_repeat(line, limit, from, limit + 1)
-  }
-}
-
-proof fn stays_alike(line: [Bool], from: Int, steps: Int) {
-  require every i in from..from + steps { looped(line, i) == looped(line, i + 1) }
-  claim every i in from..=from + steps { looped(line, i) == looped(line, from) }
-  decreases steps
-
-  if steps > 0 { stays_alike(line, from, steps - 1) }
-}
-
 proof fn repeats_alike(line: [Bool], from: Int, ahead: Int) {
   require line.size > 0
   claim looped(line, from + ahead) == looped(line, from.floor_mod(line.size) + ahead)

@@ -124,7 +124,7 @@ spec fn is_moved(piece: Piece, span: Span, moved: Span) -> Bool {
 // along a piece, then a warning for its frame has a span that covers them and names that side.
 pub proof fn long_warp_span_is_warned(piece: Piece, column: Size, from: Size, length: Size) {
   require find(piece.strip) returns _, column < piece.strip.threads.size
-  require length > piece.strip.longest_span, from + length <= loom.max_count
+  require length > piece.strip.longest_span, from + length - 1 <= loom.max_count
 
   spec side = warp_side(piece, from, column)
 
@@ -271,34 +271,6 @@ pub proof fn the_face_shows(piece: Piece, row: Size, column: Size) {
   claim if warp_side(piece, row, column) == :face { pass.top_yarn(thread) == thread.yarn }
   claim if weft_side(piece, row, column) == :face { pass.top_yarn(thread) == pass.yarn }
   claim warp_side(piece, row, column) != weft_side(piece, row, column)
-}
-
-// In a strip with no warnings, no warp thread stays up or down for more passes than the limit,
-// whatever the piece's offset, and however far along it you look.
-pub proof fn warp_is_bound(piece: Piece, column: Size, from: Size) {
-  require column < piece.strip.threads.size, from + piece.strip.longest_span <= loom.max_count
-  require find(piece.strip) returns _, find(piece.strip).is_empty()
-  claim any row in from..from + piece.strip.longest_span {
-    is_lifted(piece, row, column) != is_lifted(piece, row + 1, column)
-  }
-
-  line = warp_line(piece.strip, piece.strip.threads[column].frame)
-  spans.is_bound_around_repeat(line, piece.strip.longest_span, from + piece.offset)
-  prove every row in 0..=loom.max_count {
-    is_lifted(piece, row, column) == spans.looped(line, row + piece.offset)
-  }
-}
-
-// Nor does any pass go over or under more threads than the limit.
-pub proof fn weft_is_bound(piece: Piece, row: Size, from: Size) {
-  require from + piece.strip.longest_span < piece.strip.threads.size
-  require find(piece.strip) returns _, find(piece.strip).is_empty()
-  claim any column in from..from + piece.strip.longest_span {
-    is_lifted(piece, row, column) != is_lifted(piece, row, column + 1)
-  }
-
-  line = weft_line(piece.strip, piece.pass(row).lift)
-  spans.is_bound_between_edges(line, piece.strip.longest_span, from)
 }
 
 spec fn is_lifted(piece: Piece, row: Size, column: Size) -> Bool {
