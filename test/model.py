@@ -345,6 +345,165 @@ def random_supply():
             random.choice([0, 1, 500, random.randrange(100_000)]))
 
 
+def random_design(lengths, may_order, has_mill):
+    """Its settings, and the `pieces` that its layout comes to, each a strip's name and an offset."""
+    def piece():
+        name = random.choice("ab")
+        return name, [(name, 0)]
+
+    strips = {name: random_strip(name) for name in "ab"}
+    layout, pieces = sequence(piece, random.randint(0, 2), with_offsets)
+    length, zoom = random.choice(lengths), random.randint(1, 2)
+    across, along = random.randint(2, 5), random.randint(2, 5)
+    take_up, waste = random.randint(0, 30), random.randint(0, 60)
+    stretch = Fraction(100 + take_up, 100)
+    piece_cm = math.ceil(length * stretch / along)
+    copies, longest = random_order(piece_cm, waste) if may_order else (None, None)
+    turn = random.choice([1, 2, 7, 25, 100, piece_cm, piece_cm + waste, longest or 300]) if has_mill else None
+    supplies = {yarn: random_supply() for yarn in YARNS} if may_order and random.randrange(3) else {}
+    return SimpleNamespace(
+        strips=strips, used=[strips[name] for name in dict.fromkeys(name for name, _ in pieces)],
+        layout=layout, pieces=pieces, length=length, zoom=zoom, across=across, along=along,
+        take_up=take_up, waste=waste, stretch=stretch, piece_cm=piece_cm, turn=turn, supplies=supplies,
+        is_order=bool(copies or longest), has_copies=bool(copies), copies=copies or 1, longest=longest)
+
+
+def source_of(design):
+    optional = ((f"mill_turn = {written(design.turn)}\n" if design.turn else "")
+                + (f"copies = {design.copies}\n" if design.has_copies else "")
+                + (f"longest_warp = {written(design.longest)}\n" if design.longest else ""))
+    cm, spare_passes = divmod(design.length, design.along)
+    length = f"{design.length} passes" if spare_passes else f"{cm} cm"
+    return (
+        "".join(f"yarn {name} = #{color}\n" for name, color in YARNS.items())
+        + "".join(strip.text for strip in design.strips.values())
+        + "".join(f"supply {yarn} {{\ncone = {written(cone)}\nprice = {price}\nstock = {written(stock)}\n}}\n"
+                  for yarn, (cone, price, stock) in reversed(design.supplies.items()))
+        + f"""cloth {{
+          {optional}strips = {design.layout}
+          length = {length}
+          threads_per_cm = {design.across}
+          passes_per_cm = {design.along}
+          take_up = {design.take_up}%
+          loom_waste = {design.waste} cm
+        }}""")
+
+
+def run_program(design):
+    Path("design").write_text(source_of(design), "utf-8")
+    shutil.rmtree("out", ignore_errors=True)
+    command = [os.environ["PROGRAM"], "design", "out", "--zoom", str(design.zoom)]
+    return subprocess.run(command, capture_output=True, encoding="utf-8")
+
+
+def laid_out(design):
+    """Each piece's strip, and the weft and the lift of each of its passes."""
+    for name, offset in design.pieces:
+        strip = design.strips[name]
+        yield strip, [(strip.weft[row % len(strip.weft)], strip.lifts[row % len(strip.lifts)])
+                      for row in range(offset, offset + design.length)]
+
+
+def plan_order(design):
+    """The warps of each strip, by its name."""
+    marks = {}
+    for name, offset in design.pieces * design.copies:
+        marks.setdefault(name, []).append(f"{name}@{offset}" if offset else name)
+    return {name: plan_warps(marks[name], design.piece_cm, design.waste, design.longest, design.turn)
+            for name in marks}
+
+
+def yarn_needs(design, laid, planned):
+    """Each yarn's row in YARN: its threads, passes, warp, weft and total."""
+    needs = {}
+    for yarn in YARNS:
+        threads = design.copies * sum(strip.warp.count(yarn) for strip, _ in laid)
+        widths = [len(strip.warp) for strip, passes in laid for weft, _ in passes if weft == yarn]
+        warp = sum(s.warp.count(yarn) * length for s in design.used for length, _, _ in planned[s.name])
+        ends = sum(s.warp.count(yarn) * len(planned[s.name]) for s in design.used)
+        assert design.turn or warp == threads * design.piece_cm + design.waste * ends
+        weft = design.copies * math.ceil(sum(widths) * design.stretch / design.across)
+        needs[yarn] = [threads, design.copies * len(widths), warp, weft, warp + weft]
+    return needs
+
+
+def without_commas(text):
+    return re.sub(r"(?<=\d),(?=\d)", "", text)
+
+
+def check_refusal(run):
+    assert (run.returncode, run.stdout) == (1, "") and "longest_warp is too short" in run.stderr
+    assert not os.path.exists("out")
+
+
+def check_sections(design, sections, sheet):
+    """The right sections are printed, and the instructions begin with all but TO BUY."""
+    assert list(sections) == [
+        "CLOTH", *["ORDER"] * design.is_order, "YARN,", *["TO"] * bool(design.supplies), "LOOSE"]
+    for_weavers = [section for heading, section in sections.items() if heading != "TO"]
+    assert sheet.startswith("\n\n".join(for_weavers) + "\nWEAVING\n")
+
+
+def check_size(design, summary, cloth):
+    width = len(cloth[0])
+    assert [figures(line, "") for line in summary.splitlines()[1:4]] == [
+        [len(design.pieces)],
+        [millimeters(width, design.across), width],
+        [millimeters(design.length, design.along), design.length]]
+
+
+def check_picture(design, cloth):
+    across, along = design.across, design.along
+    scale = design.zoom * max(across, along)
+    columns = [x * across // scale for x in range(math.ceil(len(cloth[0]) * scale / across))]
+    rows = [bytes.fromhex("".join(YARNS[row[column]] for column in columns)) for row in cloth]
+    assert read_png("out/cloth.png") == [
+        rows[y * along // scale] for y in range(math.ceil(design.length * scale / along))]
+
+
+def check_close_ups(design, sheet):
+    assert set(os.listdir("out")) == {
+        "cloth.png", "instructions.txt", *(f"strip-{strip.name}.png" for strip in design.used)}
+    for strip in design.used:
+        named = re.search(rf"^STRIP {strip.name}\n  Its close-up is (.*)\.$", sheet, re.M)
+        assert named and named[1] == f"strip-{strip.name}.png"
+        assert list(read_close_up(f"out/{named[1]}", len(strip.warp))) == list(close_up(strip))
+
+
+def check_instructions(design, sheet, cloth, planned, needs):
+    """Following them makes the cloth, on the planned warps, from the warp in YARN."""
+    assert ("  Sew " in sheet) == design.is_order != ("  Wind " in sheet)
+    cloths, wound, warps = follow_instructions(sheet)
+    assert len(cloths) == design.copies and all(cloth in (made, turned_round(made)) for made in cloths)
+    assert list(warps.items()) == list(planned.items())
+    assert wound == {yarn: warp for yarn, (_, _, warp, _, _) in needs.items()}
+
+    for section in sheet.split("\nSTRIP ")[1:]:
+        name = section.split()[0]
+        width = millimeters(len(design.strips[name].warp), design.across)
+        assert design.is_order or figures(section, "Wind")[-1] == sum(name == each for each, _ in design.pieces)
+        assert figures(section, "Set") == [design.across, width]
+        assert figures(section, "Beat") == [design.along]
+        assert set(re.findall(r"pieces? of (\d+)", section)) == {str(design.length)}
+
+
+def check_order(design, section, planned):
+    _, totals, *lines = section.splitlines()
+    assert figures(totals, "") == [design.copies, design.copies * len(design.pieces)]
+    listed = [re.fullmatch(r"  (\w+) warps? (\d+)(?:-(\d+))?: ([\d.]+) m(.*), for (.*)", without_commas(line))
+              for line in lines]
+    assert list(planned.items()) == [(name, read_warps(line.groups()[1:] for line in alike))
+                                     for name, alike in itertools.groupby(listed, lambda line: line[1])]
+
+
+def check_yarn(design, summary, needs):
+    assert figures(summary, "YARN") == [design.take_up, design.waste]
+    for yarn, need in needs.items():
+        threads, passes, *_ = need
+        assert figures(summary, f"{yarn} ") == (need if threads or passes else None)
+    assert figures(summary, "all yarns") == list(map(sum, zip(*needs.values())))
+
+
 def check_buying(table, needed, supplies):
     """Takes a cone off the shelf for as long as a yarn is short."""
     rows = []
@@ -358,130 +517,51 @@ def check_buying(table, needed, supplies):
     assert len(lines) == len(rows)
 
 
-def check(seed, lengths=range(1, 121), may_order=False, has_mill=False):
-    random.seed(seed)
-    strips = {name: random_strip(name) for name in "ab"}
-
-    def piece():
-        name = random.choice("ab")
-        return name, [(name, 0)]
-
-    layout, pieces = sequence(piece, random.randint(0, 2), with_offsets)
-    length, zoom = random.choice(lengths), random.randint(1, 2)
-    across, along = random.randint(2, 5), random.randint(2, 5)
-    take_up, waste = random.randint(0, 30), random.randint(0, 60)
-    written_length = f"{length // along} cm" if length % along == 0 else f"{length} passes"
-    stretch = Fraction(100 + take_up, 100)
-    piece_cm = math.ceil(length * stretch / along)
-    copies, longest = random_order(piece_cm, waste) if may_order else (None, None)
-    settings = (f"copies = {copies}\n" if copies else "") + (f"longest_warp = {written(longest)}\n" if longest else "")
-    copies = copies or 1
-    turn = random.choice([1, 2, 7, 25, 100, piece_cm, piece_cm + waste, longest or 300]) if has_mill else None
-    mill = f"mill_turn = {written(turn)}\n" if turn else ""
-    supplies = {yarn: random_supply() for yarn in YARNS} if may_order and random.randrange(3) else {}
-    Path("design").write_text(
-        "".join(f"yarn {name} = #{color}\n" for name, color in YARNS.items())
-        + "".join(strip.text for strip in strips.values())
-        + "".join(f"supply {yarn} {{\ncone = {written(cone)}\nprice = {price}\nstock = {written(stock)}\n}}\n"
-                  for yarn, (cone, price, stock) in reversed(supplies.items()))
-        + f"""cloth {{
-          {mill}{settings}strips = {layout}
-          length = {written_length}
-          threads_per_cm = {across}
-          passes_per_cm = {along}
-          take_up = {take_up}%
-          loom_waste = {waste} cm
-        }}""", "utf-8")
-    shutil.rmtree("out", ignore_errors=True)
-    command = [os.environ["PROGRAM"], "design", "out", "--zoom", str(zoom)]
-    if longest and wind(piece_cm + waste, turn)[0] > longest:
-        refused = subprocess.run(command, capture_output=True, encoding="utf-8")
-        assert (refused.returncode, refused.stdout) == (1, "") and "longest_warp is too short" in refused.stderr
-        assert not os.path.exists("out")
-        return
-    run = subprocess.run(command, capture_output=True, encoding="utf-8")
-    assert run.returncode == 0, run.stderr
-    summary = run.stdout
-    used = [strips[name] for name in dict.fromkeys(name for name, _ in pieces)]
-    assert run.stderr.splitlines() == list(drift_lines(used))
-
-    laid = [(strips[name], [(strips[name].weft[row % len(strips[name].weft)],
-                             strips[name].lifts[row % len(strips[name].lifts)])
-                            for row in range(offset, offset + length)]) for name, offset in pieces]
-    cloth = sew([weave(strip.warp, strip.threading, passes) for strip, passes in laid])
-    scale = zoom * max(across, along)
-    columns = [x * across // scale for x in range(math.ceil(len(cloth[0]) * scale / across))]
-    rows = [bytes.fromhex("".join(YARNS[row[column]] for column in columns)) for row in cloth]
-    assert read_png("out/cloth.png") == [
-        rows[y * along // scale] for y in range(math.ceil(length * scale / along))]
-
-    width = len(cloth[0])
-    assert [figures(line, "") for line in summary.splitlines()[1:4]] == [
-        [len(pieces)], [millimeters(width, across), width], [millimeters(length, along), length]]
-
-    sheet = Path("out/instructions.txt").read_text("utf-8")
-    sections = {section.split()[0]: section for section in summary.split("\n\n")}
-    assert list(sections) == ["CLOTH", *["ORDER"] * bool(settings), "YARN,", *["TO"] * bool(supplies), "LOOSE"]
-    to_buy = sections.pop("TO", None)
-    assert sheet.startswith("\n\n".join(sections.values()) + "\nWEAVING\n")
-    assert ("  Sew " in sheet) == bool(settings) != ("  Wind " in sheet)
-    sheet = re.sub(r"(?<=\d),(?=\d)", "", sheet)
-    cloths, wound, warps = follow_instructions(sheet)
-    assert len(cloths) == copies and all(cloth in (made, turned_round(made)) for made in cloths)
-
-    marks = {}
-    for name, offset in pieces * copies:
-        marks.setdefault(name, []).append(f"{name}@{offset}" if offset else name)
-    planned = {name: plan_warps(marks[name], piece_cm, waste, longest, turn) for name in marks}
-    assert list(warps.items()) == list(planned.items())
-    if settings:
-        _, totals, *lines = sections["ORDER"].splitlines()
-        assert figures(totals, "") == [copies, copies * len(pieces)]
-        listed = [re.fullmatch(r"  (\w+) warps? (\d+)(?:-(\d+))?: ([\d.]+) m(.*), for (.*)", line)
-                  for line in (re.sub(r"(?<=\d),(?=\d)", "", line) for line in lines)]
-        assert list(planned.items()) == [(name, read_warps(line.groups()[1:] for line in alike))
-                                         for name, alike in itertools.groupby(listed, lambda line: line[1])]
-
-    for section in sheet.split("\nSTRIP ")[1:]:
-        name = section.split()[0]
-        assert settings or figures(section, "Wind")[-1] == sum(name == each for each, _ in pieces)
-        assert figures(section, "Set") == [across, millimeters(len(strips[name].warp), across)]
-        assert figures(section, "Beat") == [along]
-        assert set(re.findall(r"pieces? of (\d+)", section)) == {str(length)}
-
-    assert set(os.listdir("out")) == {"cloth.png", "instructions.txt", *(f"strip-{s.name}.png" for s in used)}
-    for strip in used:
-        named = re.search(rf"^STRIP {strip.name}\n  Its close-up is (.*)\.$", sheet, re.M)
-        assert named and named[1] == f"strip-{strip.name}.png"
-        assert list(read_close_up(f"out/{named[1]}", len(strip.warp))) == list(close_up(strip))
-
-    assert figures(summary, "YARN") == [take_up, waste]
-    needs = []
-    for yarn in YARNS:
-        threads = copies * sum(strip.warp.count(yarn) for strip, _ in laid)
-        widths = [len(strip.warp) for strip, passes in laid for weft, _ in passes if weft == yarn]
-        warp = sum(s.warp.count(yarn) * length for s in used for length, _, _ in planned[s.name])
-        assert turn or warp == threads * piece_cm + waste * sum(s.warp.count(yarn) * len(planned[s.name]) for s in used)
-        weft = copies * math.ceil(sum(widths) * stretch / across)
-        needs.append([threads, copies * len(widths), warp, weft, warp + weft])
-        assert figures(summary, f"{yarn} ") == (needs[-1] if threads or widths else None)
-        assert wound[yarn] == warp
-    assert figures(summary, "all yarns") == list(map(sum, zip(*needs)))
-    if supplies:
-        check_buying(to_buy, {yarn: need[-1] for yarn, need in zip(YARNS, needs) if any(need)}, supplies)
-
-    assert sorted(warned_spans(summary)) == sorted(span for strip in used for span in loose_spans(strip))
-    span_lines = sections["LOOSE"].splitlines()
-    assert span_lines == [each for line in span_lines if not line.startswith("    ")
-                          for each in [line, *mark_lines(line, strips, pieces)]]
-    for strip in used:
+def check_warnings(design, summary, section):
+    assert sorted(warned_spans(summary)) == sorted(span for strip in design.used for span in loose_spans(strip))
+    lines = section.splitlines()
+    assert lines == [each for line in lines if not line.startswith("    ")
+                     for each in [line, *mark_lines(line, design.strips, design.pieces)]]
+    for strip in design.used:
         assert figures(summary, f"{strip.name}: none") == (None if any(loose_spans(strip)) else [strip.limit])
+
     for name, kind, line in re.findall(r"warning: (\w+): the (\w+) .* for (.*)", summary):
-        size, repeat = int(line.split()[0]), len(strips[name].lifts)
+        size, repeat = int(line.split()[0]), len(design.strips[name].lifts)
         ranges = [(int(first), int(last)) for first, last in re.findall(r"(\d+)-(\d+)", line)]
         assert all(last - first + 1 == size for first, last in ranges)
         crosses = kind == "warp" and any(last > repeat for _, last in ranges)
         assert re.findall(r"join after pass (\d+)", line) == ([str(repeat)] if crosses else [])
+
+
+def check(seed, lengths=range(1, 121), may_order=False, has_mill=False):
+    random.seed(seed)
+    design = random_design(lengths, may_order, has_mill)
+    run = run_program(design)
+    if design.longest and wind(design.piece_cm + design.waste, design.turn)[0] > design.longest:
+        check_refusal(run)
+        return
+    assert run.returncode == 0, run.stderr
+    assert run.stderr.splitlines() == list(drift_lines(design.used))
+
+    # What the plain loom makes of the design.
+    laid = list(laid_out(design))
+    cloth = sew([weave(strip.warp, strip.threading, passes) for strip, passes in laid])
+    planned = plan_order(design)
+    needs = yarn_needs(design, laid, planned)
+
+    summary, sheet = run.stdout, Path("out/instructions.txt").read_text("utf-8")
+    sections = {section.split()[0]: section for section in summary.split("\n\n")}
+    check_sections(design, sections, sheet)
+    check_size(design, summary, cloth)
+    check_picture(design, cloth)
+    check_close_ups(design, sheet)
+    check_instructions(design, without_commas(sheet), cloth, planned, needs)
+    if design.is_order:
+        check_order(design, sections["ORDER"], planned)
+    check_yarn(design, summary, needs)
+    if design.supplies:
+        check_buying(sections["TO"], {yarn: need[-1] for yarn, need in needs.items() if any(need)}, design.supplies)
+    check_warnings(design, summary, sections["LOOSE"])
 
 
 for seed in range(500):
