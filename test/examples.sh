@@ -1,5 +1,7 @@
 #!/bin/sh
-# Runs the built program on the examples, and on a cloth that's far larger than a real one.
+# Runs the built program on the examples, and on designs made from them: a cloth that's far larger
+# than a real one, an order whose lifts are miscounted, orders on a mill, and the most copies that
+# there can be.
 set -eu
 examples=$(dirname "$0")/../examples
 
