@@ -39,7 +39,6 @@
 ### Warnings
 - A weft span ends at the strip's edge, since the weaver catches the edge thread on every pass. There's
   no warning of an edge that the lifts would miss.
-- A thread or a pass that the pattern never binds is warned of even if it's shorter than the limit.
 - If a piece starts partway through a span, its mark's line lists that span where it next begins.
 - Drifting strips are named in the order that the cloth first has them, however short it is, and never
   in the weavers' folder. A notice that Stet itself gives during the saving, as of a long wait for
@@ -47,8 +46,7 @@
 
 ### Orders and yarn
 - An offset is woven in, and not trimmed off. So it wastes no yarn, and all pieces are equally long.
-- No piece is split between warps, and nothing is allowed for seams, hems or shrinking.
-- Pieces are shared evenly even where another split would save a turn of the mill.
+- No piece is split between warps.
 - Marks go on the warps in the order that the cloth first has them. Two offsets are two marks, even if
   they give the same pattern.
 - `copies = 1` prints ORDER, and "Sew 1 cloth." Counts of pieces have commas, and the numbers of warps

@@ -67,7 +67,7 @@ pub fn meter_of(layout: Str, settings: [Str], supplies: [Supply] = []) -> Text {
   }.source()
 }
 
-// A small, sound design that draws no warning or note.
+// A small, sound design that gets no warning or note.
 pub const check = """
   yarn indigo = #1d2b5c
   yarn cream = #efe6cf
