@@ -134,30 +134,37 @@ pub fn drift_notes(cloth: Cloth) -> List<Text> {
   })
 }
 
+// With many marks this can run to megabytes, so each line is added to it in place.
 fn span_section(cloth: Cloth) -> Text {
-  "LOOSE SPANS\n" + cloth.strips().map(strip => strip_spans(cloth, strip)).join("")
+  var section = "LOOSE SPANS\n"
+  for strip in cloth.strips() { add_strip_spans(edit section, cloth, strip) }
+  section
 }
 
-fn strip_spans(cloth: Cloth, strip: Frozen<Strip>) -> Text {
+fn add_strip_spans(edit section: Text, cloth: Cloth, strip: Frozen<Strip>) {
   found = warnings.find(strip)
   if found.is_empty() {
-    return "  {strip.name}: none longer than {strip.longest_span}\n"
+    section.add("  {strip.name}: none longer than {strip.longest_span}\n")
+    return
   }
 
   offset_marks = cloth.marks(strip).filter(mark => mark.offset != 0)
-  var lines = ""
   for warning in found {
     for _, alike in warning.spans.group_by(span => (span.length, span.is_lifted)) {
-      lines.add(describe(strip, offset_marks, warning.place, alike))
+      add_warning(edit section, strip, offset_marks, warning.place, alike)
     }
   }
-
-  lines
 }
 
 // Warns of spans that have the same length and lie on the same side. If it lists a warp's passes,
 // each of `offset_marks` gets a line under it.
-fn describe(strip: Strip, offset_marks: [Piece], place: Place, alike: [Span]) -> Text {
+fn add_warning(
+  edit section: Text,
+  strip: Strip,
+  offset_marks: [Piece],
+  place: Place,
+  alike: [Span],
+) {
   proved require every span in alike {
     span.length == alike[0].length and place.side(span) == place.side(alike[0])
   }
@@ -166,7 +173,8 @@ fn describe(strip: Strip, offset_marks: [Piece], place: Place, alike: [Span]) ->
   length = alike[0].length
   side = place.side(alike[0]).name
   if place.is_never_bound(strip, alike[0]) {
-    return "{subject} is never bound, and lies on the {side}\n"
+    section.add("{subject} is never bound, and lies on the {side}\n")
+    return
   }
 
   match place {
@@ -174,10 +182,11 @@ fn describe(strip: Strip, offset_marks: [Piece], place: Place, alike: [Span]) ->
       repeat = strip.lifts.size
       crosses_join = alike.any(span => span.start + span.length > repeat)
       join = if crosses_join { ", across the join after pass {repeat}" } else { "" }
-      "{subject} is loose on the {side} for {length} passes: {ranges(alike)}{join}\n"
-        + offset_marks.map(mark => mark_line(mark, alike)).join("")
+      section.add("{subject} is loose on the {side} for {length} passes: {ranges(alike)}{join}\n")
+      for mark in offset_marks { section.add(mark_line(mark, alike)) }
     }
-    :weft(_) => "{subject} is loose on the {side} for {length} threads: {ranges(alike)}\n"
+    :weft(_) =>
+      section.add("{subject} is loose on the {side} for {length} threads: {ranges(alike)}\n")
   }
 }
 
